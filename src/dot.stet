@@ -1,0 +1,51 @@
+// A dot, and the rule for where dots may be.
+//
+// Lengths are whole hundredths of a unit, and a panel is 100 units square. So the rule is decided
+// exactly, and nothing is rounded between the screen and the export.
+
+pub const panel_size = 10_000
+
+// The least room between two dots, and between a dot and the edge. Any less would look like
+// touching.
+pub const clearance = 50
+
+pub const min_radius = 50
+
+pub type Coordinate = Int where 0 <= it <= panel_size
+pub type Radius = Int where min_radius <= it <= panel_size
+
+// The centre is measured from the panel's top left corner.
+pub data Dot { x: Coordinate, y: Coordinate, radius: Radius }
+
+// Returns none if a number is out of range. The dot may still overhang the panel.
+pub fn dot_at(x: Int, y: Int, radius: Int) -> Dot? {
+  Dot { x: try Coordinate.of(x), y: try Coordinate.of(y), radius: try Radius.of(radius) }
+}
+
+pub fn Dot.is_on_panel(self) -> Bool {
+  reach = @radius + clearance
+  reach <= @x <= panel_size - reach and reach <= @y <= panel_size - reach
+}
+
+pub fn Dot.is_clear_of(self, other: Dot) -> Bool {
+  reach = @radius + other.radius + clearance
+  @squared_distance_to(other.x, other.y) >= reach * reach
+}
+
+pub fn Dot.covers(self, x: Coordinate, y: Coordinate) -> Bool {
+  @squared_distance_to(x, y) <= @radius * @radius
+}
+
+// The distance from this dot's edge to the other's.
+pub fn Dot.gap_to(self, other: Dot) -> F64 {
+  F64(@squared_distance_to(other.x, other.y)).sqrt() - F64(@radius + other.radius)
+}
+
+fn Dot.squared_distance_to(self, x: Coordinate, y: Coordinate) -> Int {
+  (@x - x) * (@x - x) + (@y - y) * (@y - y)
+}
+
+// Writes 1234 as 12.34.
+pub fn hundredths(amount: Size) -> Text { "{amount / 100}.{(amount % 100).zero_pad(2)}" }
+
+expect hundredths(1205) == "12.05" and hundredths(7) == "0.07"

@@ -1,0 +1,65 @@
+// One picture of dots. Every Panel comes from `Panel.of`, so its rule covers dots that were placed
+// by hand, adjusted or read from a file.
+import ./dot { Dot, panel_size }
+
+pub type Panel { pub readonly dots: List<Dot> }
+  // No dot is off the panel, and no two touch. These don't use the code's own tests for that.
+  claim every dot in @dots { is_inside(dot) }
+  claim every i in 0..@dots.size {
+    every j in 0..i { not touches(@dots[i], @dots[j]) }
+  }
+
+spec fn is_inside(dot: Dot) -> Bool {
+  dot.x - dot.radius > 0
+    and dot.x + dot.radius < panel_size
+    and dot.y - dot.radius > 0
+    and dot.y + dot.radius < panel_size
+}
+
+spec fn touches(a: Dot, b: Dot) -> Bool {
+  (a.x - b.x) * (a.x - b.x) + (a.y - b.y) * (a.y - b.y)
+    <= (a.radius + b.radius) * (a.radius + b.radius)
+}
+
+pub table Misfit | message: Str {
+  off_panel      | "a dot would be off the panel"
+  touching       | "two dots would touch"
+}
+
+pub fn Panel.empty() -> Panel { Panel { dots: [] } }
+
+pub fn Panel.of(take dots: List<Dot>) -> Panel {
+  claim if succeeds { result.dots == old dots }
+
+  // Dots that have room are never refused.
+  claim succeeds == every i in 0..(old dots).size {
+    (old dots)[i].is_on_panel() and every j in 0..i { (old dots)[i].is_clear_of((old dots)[j]) }
+  }
+
+  if not dots.all(dot => dot.is_on_panel()) { fail Misfit.off_panel }
+  for i, dot in dots {
+    if not dots[..i].all(other => dot.is_clear_of(other)) { fail Misfit.touching }
+  }
+
+  Panel { dots }
+}
+
+pub fn Panel.count(self) -> Size { @dots.size }
+
+pub fn Panel.adding(self, dot: Dot) -> Panel { Panel.of(@dots + [dot]) }
+
+pub fn Panel.replacing(self, index: Size, dot: Dot) -> Panel {
+  require index < @dots.size
+
+  var dots = @dots
+  dots[index] = dot
+  Panel.of(dots)
+}
+
+pub fn Panel.removing(self, index: Size) -> Panel {
+  require index < @dots.size
+
+  var dots = @dots
+  _ = dots.remove(index)
+  Panel.of(dots) catch _ { panic("removing a dot leaves more room for the others") }
+}
