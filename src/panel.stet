@@ -1,8 +1,10 @@
 // One picture of dots. Every Panel comes from `Panel.of`, so its rule covers dots that were placed
 // by hand, adjusted or read from a file.
 import ./dot { Dot, panel_size }
+import ./measure { Measure, Readings }
 
-pub type Panel { pub readonly dots: List<Dot> }
+// A Panel never changes, so its readings are taken once.
+pub type Panel { pub readonly dots: List<Dot>, readings: Readings }
   // No dot is off the panel, and no two touch. These don't use the code's own tests for that.
   claim every dot in @dots { is_inside(dot) }
   claim every i in 0..@dots.size {
@@ -26,7 +28,7 @@ pub table Misfit | message: Str {
   touching       | "two dots would touch"
 }
 
-pub fn Panel.empty() -> Panel { Panel { dots: [] } }
+pub fn Panel.empty() -> Panel { Panel { dots: [], readings: Readings.of([]) } }
 
 pub fn Panel.of(take dots: List<Dot>) -> Panel {
   claim if succeeds { result.dots == old dots }
@@ -41,10 +43,13 @@ pub fn Panel.of(take dots: List<Dot>) -> Panel {
     if not dots[..i].all(other => dot.is_clear_of(other)) { fail Misfit.touching }
   }
 
-  Panel { dots }
+  readings = Readings.of(dots)
+  Panel { dots, readings }
 }
 
 pub fn Panel.count(self) -> Size { @dots.size }
+
+pub fn Panel.value(self, measure: Measure) -> Size? { @readings.get(measure) }
 
 pub fn Panel.adding(self, dot: Dot) -> Panel { Panel.of(@dots + [dot]) }
 

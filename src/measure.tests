@@ -1,0 +1,40 @@
+import ./samples { generated_panel, panel_of }
+
+fn values(dots: [(Int, Int, Int)]) -> List<Size?> {
+  panel = panel_of(dots)
+  Measure.all.map(measure => panel.value(measure))
+}
+
+test "an empty panel has no spacing and no dot size" { expect values([]) == [0, 0, none, 0, none] }
+
+test "one dot has no spacing" {
+  expect values([(5000, 5000, 1000)]) == [31416, 6283, none, 31416, 31416]
+}
+
+test "three dots, worked out by hand" {
+  // The sides of the triangle are 30, 40 and 50, so the nearest gaps are 26, 26 and 36. The band is
+  // the triangle (600), a strip along its sides (120 × 2) and one whole dot in the corners.
+  dots = [(2000, 2000, 200), (5000, 2000, 200), (2000, 6000, 200)]
+  expect values(dots) == [3770, 3770, 2933, 85257, 1257]
+}
+
+test "the nearest neighbour is the nearest edge, and not the nearest centre" {
+  dots = panel_of([(2000, 5000, 100), (1000, 5000, 100), (4500, 5000, 2000)]).dots
+  expect nearest_gaps(dots) == [400.0, 800.0, 400.0]
+}
+
+test "the order of the dots makes no difference" (seeds: [(u8, u8, u8)]) {
+  dots = generated_panel(seeds).dots
+  expect Readings.of(dots) == Readings.of(dots.reversed())
+}
+
+test "a match is within 1% of the lower value" {
+  expect is_match(10_000, 10_100) and is_match(10_100, 10_000) and is_match(0, 0)
+  expect not is_match(10_000, 10_101) and not is_match(10_101, 10_000) and not is_match(0, 1)
+}
+
+test "a near miss isn't shown as 1.0%" {
+  expect percent_apart(10_000, 10_100) == "1.0%" and percent_apart(10_101, 10_000) == "1.1%"
+  expect percent_apart(50, 100) == "100.0%" and percent_apart(0, 0) == "0.0%"
+  expect percent_apart(0, 5) is none
+}
