@@ -19,3 +19,8 @@ pub fn generated_panel(dots: [(u8, u8, u8)]) -> Panel {
 
   built
 }
+
+// Makes a row of up to nine equal dots, 10 units apart.
+pub fn row_of(count: Int, radius: Int) -> Panel {
+  panel_of(List.filled_by(Size(count), i => (1000 + i * 1000, 5000, radius)))
+}
