@@ -12,11 +12,23 @@ pub type Knob =
 
 type Disc { x: F64, y: F64, radius: F64 }
 
+// A panel, with the unrounded dots that it came from, so that rounding doesn't build up over turns.
+pub type Draft { pub readonly panel: Panel, discs: List<Disc> }
+  claim @discs.size == @panel.dots.size
+
+pub fn Draft.of(take panel: Panel) -> Draft {
+  discs = panel.dots.map(dot => Disc { x: F64(dot.x), y: F64(dot.y), radius: F64(dot.radius) })
+  Draft { panel, discs }
+}
+
 // Rounding to whole hundredths can narrow a gap by a little under 4.
 const safe_gap = F64(clearance) + 4.0
 
 // Pushing further than needed lets a crowd settle in fewer sweeps.
 const overshoot = 20.0
+
+// Each push is a little sideways, or dots in an exact line could never slip past each other.
+const skew = 0.02
 
 const max_sweeps = 60
 
@@ -25,10 +37,10 @@ const sweeps_per_measurement = 8
 
 // Turns a knob by `amount`, where 0.1 is a change of about a tenth, and nudges the dots apart.
 // Returns none if they don't fit. It adds to `work` about how many pairs of dots it looked at.
-pub fn turned(panel: Panel, knob: Knob, amount: F64, edit work: Int) -> Panel? {
-  claim if result is some(changed) { changed.count() == panel.count() }
+pub fn Draft.turned(self, knob: Knob, amount: F64, edit work: Int) -> Draft? {
+  claim if result is some(changed) { changed.panel.count() == @panel.count() }
 
-  var discs = panel.dots.map(dot => Disc { x: F64(dot.x), y: F64(dot.y), radius: F64(dot.radius) })
+  var discs = @discs
   match knob {
     :grow => for edit disc in discs { disc.radius *= amount.exp() }
     :vary => vary(edit discs, amount)
@@ -38,7 +50,8 @@ pub fn turned(panel: Panel, knob: Knob, amount: F64, edit work: Int) -> Panel? {
 
   for edit disc in discs { disc.radius = max(disc.radius, F64(min_radius)) }
   work += (separate(edit discs) + sweeps_per_measurement) * discs.size * discs.size / 2
-  Panel.of(try rounded(discs)) catch _ { return none }
+  panel = Panel.of(try rounded(discs)) catch _ { return none }
+  Draft { panel, discs }
 }
 
 fn vary(edit discs: [Disc], amount: F64) {
@@ -141,7 +154,8 @@ fn push_apart(a: Disc, b: Disc) -> (F64, F64)? {
   if dx * dx + dy * dy >= needed * needed { return none }
   distance = (dx * dx + dy * dy).sqrt()
   push = (needed + overshoot - distance) / 2.0
-  if distance == 0.0 { (push, 0.0) } else { (push * dx / distance, push * dy / distance) }
+  if distance == 0.0 { return (push, 0.0) }
+  (push * (dx - skew * dy) / distance, push * (dy + skew * dx) / distance)
 }
 
 // What's lost in rounding one radius is carried to the next. Otherwise equal dots would all round

@@ -3,7 +3,8 @@ import ./samples { generated_panel, panel_of, row_of }
 
 fn after(panel: Panel, knob: Knob, amount: F64) -> Panel {
   var work = 0
-  turned(panel, knob, amount, edit work) else panic("the dots fit")
+  draft = Draft.of(panel).turned(knob, amount, edit work) else panic("the dots fit")
+  draft.panel
 }
 
 fn value(panel: Panel, measure: Measure) -> Size { panel.value(measure) else panic("it has one") }
@@ -22,7 +23,7 @@ test "dots shrink no further than the smallest size" {
 
 test "dots that can't fit are refused" {
   var work = 0
-  expect turned(row_of(9, 400), :grow, 2.0, edit work) is none and work > 0
+  expect Draft.of(row_of(9, 400)).turned(:grow, 2.0, edit work) is none and work > 0
 }
 
 test "varying makes equal dots unequal, and turning it down evens them again" {
@@ -45,7 +46,7 @@ test "evening out widens the narrow gaps" {
 test "no knob loses a dot" (seeds: [(u8, u8, u8)], knob: Knob, amount: i8) {
   var work = 0
   panel = generated_panel(seeds)
-  if turned(panel, knob, F64(amount) / 64.0, edit work) is some(changed) {
-    expect changed.count() == panel.count()
+  if Draft.of(panel).turned(knob, F64(amount) / 64.0, edit work) is some(changed) {
+    expect changed.panel.count() == panel.count()
   }
 }

@@ -1,0 +1,68 @@
+// Searches for a layout of one panel that brings a measure to a goal.
+import ./knob { Draft, Knob }
+import ./measure { Measure, is_match }
+import ./panel { Panel }
+
+// The knobs that move each measure, with the one that disturbs the picture least first.
+table knobs_for(measure: Measure) -> List<Knob> {
+  :area or :outline or :size => [:grow, :vary]
+  :spacing or :band          => [:spread, :even, :grow]
+}
+
+const first_step = 0.25
+const last_step = 0.00002
+const rounds = 4
+
+// The search stops after looking at this many pairs of dots, which takes a second or two. Only
+// panels with hundreds of dots get that far.
+const max_work = 400_000_000
+
+pub data Goal { measure: Measure, value: Size }
+
+fn Goal.is_exact_in(self, panel: Panel) -> Bool { panel.value(@measure) == @value }
+
+fn Goal.is_met_by(self, panel: Panel) -> Bool {
+  panel.value(@measure) is some(value) and is_match(value, @value)
+}
+
+// Returns whether `to` is closer than `from`, by at least this share of the measure.
+fn Goal.gains(self, from: Panel, to: Panel, share: F64) -> Bool {
+  before = from.value(@measure) else return false
+  after = to.value(@measure) else return false
+  gain = (before - @value).abs() - (after - @value).abs()
+  gain > 0 and F64(gain) >= share * F64(before)
+}
+
+// Returns the closest layout that it finds, which may not be a match. It returns the panel as it
+// was, rather than distort it for next to nothing.
+pub fn closest(panel: Panel, goal: Goal) -> Panel {
+  claim result.count() == panel.count()
+
+  var best = Draft.of(panel), work = 0
+  for _ in 0..rounds {
+    for knob in knobs_for(goal.measure) {
+      if not goal.is_met_by(best.panel) { best = best_by_knob(best, knob, goal, edit work) }
+    }
+  }
+
+  if goal.is_met_by(best.panel) or goal.gains(panel, best.panel, 0.01) { best.panel } else { panel }
+}
+
+// Turns one knob for as long as that helps, and then by half as much, and so on. A turn has to gain
+// something in proportion to its size.
+fn best_by_knob(start: Draft, knob: Knob, goal: Goal, edit work: Int) -> Draft {
+  claim result.panel.count() == start.panel.count()
+
+  var best = start, step = first_step, has_tried_other_way = false
+  while step.abs() > last_step and work < max_work and not goal.is_exact_in(best.panel) {
+    turned = best.turned(knob, step, edit work)
+    if turned is some(next) and goal.gains(best.panel, next.panel, step.abs() / 100.0) {
+      (best, has_tried_other_way) = (next, false)
+    } else {
+      step = if has_tried_other_way { step / -2.0 } else { -step }
+      has_tried_other_way = not has_tried_other_way
+    }
+  }
+
+  best
+}
