@@ -1,6 +1,6 @@
 import random
 import ./panel { Panel }
-import ./samples { panel_of, row_of }
+import ./samples { generated_panel, panel_of, row_of }
 import ./scatter { scattered_pair }
 
 fn scattered(left: Size, right: Size, seed: Int) -> Pair {
@@ -42,4 +42,68 @@ test "a measure that a panel lacks is not reached" {
   pair = Pair { left: each(Panel.empty(), row_of(1, 300)), right: row_of(4, 300) }
   result = adjusted(pair, each(Side.all), :spacing)
   expect result == Pair { ..pair, asked: [:spacing] } and result.status(:spacing) == :not_reached
+}
+
+test "8 and 16 dots can be matched on one measure, locked, and matched on a second" {
+  (first, second) = each(
+    (Measure.area, Measure.outline),
+    (Measure.area, Measure.spacing),
+    (Measure.area, Measure.band),
+    (Measure.outline, Measure.area),
+    (Measure.spacing, Measure.area),
+    (Measure.spacing, Measure.band),
+    (Measure.band, Measure.area),
+    (Measure.band, Measure.spacing),
+    (Measure.size, Measure.outline),
+    (Measure.size, Measure.band),
+  )
+
+  once = adjusted(scattered(8, 16, 1), :right, first)
+  twice = adjusted(once, :right, second, first)
+  expect twice.status(first) == :matched and twice.status(second) == :matched
+}
+
+test "without the lock, a second match undoes the first, and says so" {
+  twice = adjusted(adjusted(scattered(8, 16, 1), :right, :area), :right, :outline)
+  expect twice.status(:outline) == :matched and twice.status(:area) == :not_reached
+}
+
+test "a match that the lock rules out leaves the dots alone" {
+  pair = scattered(8, 16, 1)
+  result = adjusted(pair, each(Side.all), :area, :size)
+  expect result == Pair { ..pair, asked: [:area] } and result.status(:area) == :not_reached
+}
+
+test "matching the locked measure brings this panel to the other" {
+  pair = scattered(8, 16, 1)
+  result = adjusted(pair, :right, :area, :area)
+  expect result.status(:area) == :matched and result.left == pair.left
+}
+
+test "a lock on a measure that the panel lacks holds nothing back" {
+  pair = Pair { left: row_of(1, 300), right: row_of(4, 300) }
+  expect adjusted(pair, :left, :area, :spacing).status(:area) == :matched
+}
+
+test "a locked measure doesn't creep when a hopeless match is asked for again and again" {
+  start = scattered(8, 16, 1)
+  var pair = start
+  for _ in 0..20 { pair = adjusted(pair, :left, :outline, :area) }
+  expect pair.left == start.left
+}
+
+type FewDots = List<(u8, u8, u8)> where it.size <= 8
+
+test "odd panels keep their dots, and their lock" (
+  left: FewDots,
+  right: FewDots,
+  measure: Measure,
+  locked: Measure,
+) {
+  pair = Pair { left: generated_panel(left), right: generated_panel(right) }
+  result = adjusted(pair, :left, measure, locked)
+  expect result.left.count() == pair.left.count() and result.right == pair.right
+  if locked != measure and pair.left.value(locked) is some(was) {
+    expect result.left.value(locked) is some(now) and (now - was).abs() * 1000 <= was
+  }
 }

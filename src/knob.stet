@@ -1,6 +1,7 @@
 // The ways in which the program may reshape a panel. Each acts on all the dots at once, so the
 // picture keeps its character. The work is in floats, and only `Panel.of` decides what's allowed.
 import ./dot { Dot, clearance, dot_at, min_radius, panel_size }
+import ./measure { Measure }
 import ./panel { Panel }
 
 // What each does when it's turned up. Turned down, it does the opposite.
@@ -9,6 +10,12 @@ pub type Knob =
   | vary    // makes the large dots larger and the small ones smaller
   | spread  // moves the dots away from their middle
   | even    // moves each dot away from its near neighbours
+
+// The knobs that move each measure, with the one that disturbs the picture least first.
+pub table knobs_for(measure: Measure) -> List<Knob> {
+  :area or :outline or :size => [:grow, :vary]
+  :spacing or :band          => [:spread, :even, :grow]
+}
 
 type Disc { x: F64, y: F64, radius: F64 }
 

@@ -1,4 +1,3 @@
-import ./measure { Measure }
 import ./samples { generated_panel, panel_of, row_of }
 
 fn after(panel: Panel, knob: Knob, amount: F64) -> Panel {

@@ -11,9 +11,12 @@ pub table Measure | label: Str      | meaning: Str {
   size            | "dot size"      | "the average area of one dot"
 }
 
-// Values are whole hundredths of a unit, or of a square unit, so what's compared is exactly what's
-// shown. Spacing needs two dots, and size needs one.
-pub type Readings { area: Size, outline: Size, spacing: Size?, band: Size, size: Size? }
+// Whole hundredths of a unit, or of a square unit, so what's compared is exactly what's shown. A
+// panel packed with the smallest dots has an outline of about 1.6 million.
+pub type Amount = Int where 0 <= it <= 10_000_000
+
+// Spacing needs two dots, and size needs one.
+pub type Readings { area: Amount, outline: Amount, spacing: Amount?, band: Amount, size: Amount? }
 
 // A hundredth of a square unit is 100 of the dots' own squares.
 const squares_per_hundredth = 100.0
@@ -31,7 +34,7 @@ pub fn Readings.of(dots: [Dot]) -> Readings {
   }
 }
 
-pub fn Readings.get(self, measure: Measure) -> Size? {
+pub fn Readings.get(self, measure: Measure) -> Amount? {
   match measure {
     :area => @area
     :outline => @outline
@@ -55,13 +58,13 @@ pub fn nearest_gaps(dots: [Dot]) -> List<F64> {
   gaps
 }
 
-fn rounded(value: F64) -> Size {
-  Size.of(value.round().to_int() else panic("a measure is finite"))
-    else panic("a measure isn't negative")
+fn rounded(value: F64) -> Amount {
+  Amount.of(value.round().to_int() else panic("a measure is finite"))
+    else panic("no panel has room for more")
 }
 
 // Two values match if neither is more than 1% above the other.
-pub fn is_match(a: Size, b: Size) -> Bool {
+pub fn is_match(a: Amount, b: Amount) -> Bool {
   claim result == (100 * a <= 101 * b and 100 * b <= 101 * a)
 
   (a - b).abs() * 100 <= min(a, b)
@@ -69,7 +72,7 @@ pub fn is_match(a: Size, b: Size) -> Bool {
 
 // Says how far the higher value is above the lower, as in "2.5%". It rounds up, so that values that
 // don't match are never shown as 1.0% apart. It's none if only the lower value is zero.
-pub fn percent_apart(a: Size, b: Size) -> Text? {
+pub fn percent_apart(a: Amount, b: Amount) -> Text? {
   if a == b { return "0.0%" }
   if min(a, b) == 0 { return none }
   tenths = ((a - b).abs() * 1000).ceil_div(min(a, b))

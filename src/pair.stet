@@ -1,5 +1,5 @@
 // Two panels that are shown together, and how they compare.
-import ./measure { Measure, is_match, percent_apart }
+import ./measure { Amount, Measure, is_match, percent_apart }
 import ./panel { Panel }
 
 pub type Side = left | right
@@ -36,7 +36,7 @@ pub fn Pair.larger_side(self) -> Side? {
 }
 
 // Returns the left and the right panel's values, if both have one.
-pub fn Pair.values(self, measure: Measure) -> (Size, Size)? {
+pub fn Pair.values(self, measure: Measure) -> (Amount, Amount)? {
   (try @left.value(measure), try @right.value(measure))
 }
 

@@ -1,7 +1,7 @@
 // One picture of dots. Every Panel comes from `Panel.of`, so its rule covers dots that were placed
 // by hand, adjusted or read from a file.
 import ./dot { Dot, panel_size }
-import ./measure { Measure, Readings }
+import ./measure { Amount, Measure, Readings }
 
 // A Panel never changes, so its readings are taken once.
 pub type Panel { pub readonly dots: List<Dot>, readings: Readings }
@@ -49,7 +49,7 @@ pub fn Panel.of(take dots: List<Dot>) -> Panel {
 
 pub fn Panel.count(self) -> Size { @dots.size }
 
-pub fn Panel.value(self, measure: Measure) -> Size? { @readings.get(measure) }
+pub fn Panel.value(self, measure: Measure) -> Amount? { @readings.get(measure) }
 
 pub fn Panel.adding(self, dot: Dot) -> Panel { Panel.of(@dots + [dot]) }
 

@@ -1,13 +1,8 @@
 // Searches for a layout of one panel that brings a measure to a goal.
-import ./knob { Draft, Knob }
-import ./measure { Measure, is_match }
+import ./knob { Draft, Knob, knobs_for }
+import ./lock { Lock }
+import ./measure { Amount, Measure, is_match }
 import ./panel { Panel }
-
-// The knobs that move each measure, with the one that disturbs the picture least first.
-table knobs_for(measure: Measure) -> List<Knob> {
-  :area or :outline or :size => [:grow, :vary]
-  :spacing or :band          => [:spread, :even, :grow]
-}
 
 const first_step = 0.25
 const last_step = 0.00002
@@ -17,7 +12,7 @@ const rounds = 4
 // panels with hundreds of dots get that far.
 const max_work = 400_000_000
 
-pub data Goal { measure: Measure, value: Size }
+pub data Goal { measure: Measure, value: Amount }
 
 fn Goal.is_exact_in(self, panel: Panel) -> Bool { panel.value(@measure) == @value }
 
@@ -33,15 +28,28 @@ fn Goal.gains(self, from: Panel, to: Panel, share: F64) -> Bool {
   gain > 0 and F64(gain) >= share * F64(before)
 }
 
+spec fn is_no_further(goal: Goal, from: Panel, to: Panel) -> Bool {
+  if from.value(goal.measure) is some(before) {
+    to.value(goal.measure) is some(after)
+      and (after - goal.value).abs() <= (before - goal.value).abs()
+  }
+}
+
 // Returns the closest layout that it finds, which may not be a match. It returns the panel as it
 // was, rather than distort it for next to nothing.
-pub fn closest(panel: Panel, goal: Goal) -> Panel {
+pub fn closest(panel: Panel, goal: Goal, lock: Lock?) -> Panel {
   claim result.count() == panel.count()
+  claim if lock is some(held) and held.holds_in(panel) { held.holds_in(result) }
+  claim is_no_further(goal, panel, result)
+  claim if goal.is_met_by(panel) { result == panel }
 
+  if goal.is_met_by(panel) { return panel }
   var best = Draft.of(panel), work = 0
   for _ in 0..rounds {
     for knob in knobs_for(goal.measure) {
-      if not goal.is_met_by(best.panel) { best = best_by_knob(best, knob, goal, edit work) }
+      // The lock would only turn its own first knob back.
+      if lock is some(held) and knob == knobs_for(held.measure)[0] { continue }
+      if not goal.is_met_by(best.panel) { best = best_by_knob(best, knob, goal, lock, edit work) }
     }
   }
 
@@ -50,12 +58,14 @@ pub fn closest(panel: Panel, goal: Goal) -> Panel {
 
 // Turns one knob for as long as that helps, and then by half as much, and so on. A turn has to gain
 // something in proportion to its size.
-fn best_by_knob(start: Draft, knob: Knob, goal: Goal, edit work: Int) -> Draft {
-  claim result.panel.count() == start.panel.count()
+fn best_by_knob(take start: Draft, knob: Knob, goal: Goal, lock: Lock?, edit work: Int) -> Draft {
+  claim result.panel.count() == (old start).panel.count()
+  claim if lock is some(held) and held.holds_in((old start).panel) { held.holds_in(result.panel) }
+  claim is_no_further(goal, (old start).panel, result.panel)
 
   var best = start, step = first_step, has_tried_other_way = false
   while step.abs() > last_step and work < max_work and not goal.is_exact_in(best.panel) {
-    turned = best.turned(knob, step, edit work)
+    turned = turned_under(lock, best, knob, step, edit work)
     if turned is some(next) and goal.gains(best.panel, next.panel, step.abs() / 100.0) {
       (best, has_tried_other_way) = (next, false)
     } else {
@@ -65,4 +75,9 @@ fn best_by_knob(start: Draft, knob: Knob, goal: Goal, edit work: Int) -> Draft {
   }
 
   best
+}
+
+fn turned_under(lock: Lock?, draft: Draft, knob: Knob, amount: F64, edit work: Int) -> Draft? {
+  turned = try draft.turned(knob, amount, edit work)
+  if lock is some(held) { held.restored(turned, knob, edit work) } else { turned }
 }

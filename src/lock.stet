@@ -1,0 +1,66 @@
+// Keeps one measure of a panel where it is while another is adjusted.
+import ./knob { Draft, Knob, knobs_for }
+import ./measure { Amount, Measure, is_match }
+import ./panel { Panel }
+
+// `value` is the measure before the adjustment, and `partner` is the other panel's.
+pub data Lock { measure: Measure, value: Amount, partner: Amount? }
+
+// The measure may move by 0.1%, since dots come in whole hundredths, but not out of a match.
+pub fn Lock.holds_in(self, panel: Panel) -> Bool {
+  now = panel.value(@measure) else return false
+  if @partner is some(other) and is_match(@value, other) and not is_match(now, other) {
+    return false
+  }
+
+  (now - @value).abs() * 1000 <= @value
+}
+
+// Restoring aims well inside what's allowed, so that repeated adjustments don't add up to a drift.
+const close_enough = 0.0001
+
+const max_guesses = 8
+
+// No one guess changes the picture by more than this.
+const max_turn = 0.5
+
+// Brings the measure back after `turned` has moved it, by some other knob.
+pub fn Lock.restored(self, draft: Draft, turned: Knob, edit work: Int) -> Draft? {
+  claim if result is some(held) {
+    @holds_in(held.panel) and held.panel.count() == draft.panel.count()
+  }
+
+  for knob in knobs_for(@measure) {
+    if knob == turned { continue }
+    nearest = @nearest_by(draft, knob, edit work)
+    if @holds_in(nearest.panel) { return nearest }
+  }
+
+  none
+}
+
+// Finds how far to turn the knob by the secant method.
+fn Lock.nearest_by(self, draft: Draft, knob: Knob, edit work: Int) -> Draft {
+  claim result.panel.count() == draft.panel.count()
+
+  var nearest = draft, amount = 0.0, error = @error_in(draft), slope = 2.0
+  for _ in 0..max_guesses {
+    if @error_in(nearest).abs() <= close_enough { break }
+    turn = (-error / slope).clamp(-max_turn, max_turn)
+    guess = draft.turned(knob, amount + turn, edit work) else break
+    if @error_in(guess).abs() < @error_in(nearest).abs() { nearest = guess }
+
+    // The measure rises with the knob, so any other slope is only rounding, or a jam.
+    measured_slope = (@error_in(guess) - error) / turn
+    if measured_slope > 0.0 { slope = measured_slope }
+    (amount, error) = (amount + turn, @error_in(guess))
+  }
+
+  nearest
+}
+
+// The logarithm is nearly a straight line in each knob, which suits the secant method.
+fn Lock.error_in(self, draft: Draft) -> F64 {
+  now = draft.panel.value(@measure) else panic("the panel has as many dots as when it was locked")
+  if now == @value { 0.0 } else { (F64(now) / F64(@value)).ln() }
+}
