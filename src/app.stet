@@ -1,6 +1,8 @@
 // The state of the editor, and what the researcher can do to it. There are no ports here.
 import random { Rng }
+import ./adjust { adjusted }
 import ./dot { Coordinate, Dot, dot_at, hundredths, min_radius, panel_size }
+import ./measure { Measure }
 import ./pair { Pair, Side }
 import ./panel { Misfit, Panel }
 import ./scatter { scattered_pair }
@@ -23,6 +25,8 @@ pub type App {
   pub readonly x: Coordinate = 5000,
   pub readonly y: Coordinate = 5000,
   pub readonly is_carrying: Bool = false,
+  pub target: Measure = :area,
+  pub readonly locked: Measure? = none,
   pub notice: Notice = Notice {},
   steps: Steps = :coarse,
   rng: Rng,
@@ -132,3 +136,55 @@ fn App.resized(self, dot: Dot, direction: Int) -> Dot? {
 }
 
 fn App.refuse_shrinking(edit self) { @warn("A radius can't be under {hundredths(min_radius)}.") }
+
+// Locks the chosen measure in place of any other, or unlocks it.
+pub fn App.toggle_lock(edit self) {
+  if @locked == @target {
+    @locked = none
+    @say("Unlocked {@target.label}.")
+  } else {
+    @locked = @target
+    @say(
+      "Locked {@target.label}. Press m to match it, or pick another measure to match while it holds."
+    )
+  }
+}
+
+// Adjusts the current panel until the chosen measure matches the other panel's.
+pub fn App.match_target(edit self) {
+  before = copy @pair()
+  @set_pair(adjusted(before, @side, @target, @locked))
+  @is_carrying = false
+  @notice = outcome(before, @pair(), @target, @locked)
+}
+
+// Tells the researcher what an adjustment did, including any earlier match that it cost.
+fn outcome(before: Pair, after: Pair, target: Measure, locked: Measure?) -> Notice {
+  claim if after.status(target) != :matched { result.is_warning }
+
+  lock = if locked is some(kept) and kept != target { " with {kept.label} locked" } else { "" }
+  apart = if after.percent_apart(target) is some(percent) { " {percent} apart." } else { "" }
+  lost = before.asked.filter(
+    earlier => before.status(earlier) == :matched and after.status(earlier) != :matched
+  )
+  cost = if lost.is_empty() {
+    ""
+  } else {
+    " No longer matched: {lost.map(earlier => earlier.label).join(", ")}."
+  }
+
+  if after.status(target) == :matched {
+    return Notice {
+      text: "Matched {target.label}{lock}.{apart}{cost}",
+      is_warning: not lost.is_empty(),
+    }
+  }
+
+  advice = if after.percent_apart(target) is none {
+    "A panel has too few dots."
+  } else {
+    "Try from the other panel."
+  }
+
+  Notice { text: "NOT REACHED: {target.label}{lock}.{apart}{cost} {advice}", is_warning: true }
+}

@@ -2,6 +2,7 @@
 import extra/term_ui as ui
 import extra/tui { Key }
 import ./app { App, Notice }
+import ./measure { Measure }
 
 // Returns false if the key means nothing.
 pub fn press(edit app: App, key: Key) -> Bool {
@@ -22,9 +23,15 @@ pub fn press(edit app: App, key: Key) -> Bool {
     :char('-') => app.resize_dot(-1)
     :char('>') => app.resize_all(1)
     :char('<') => app.resize_all(-1)
+    :char(digit) if measure_for(digit) is some(measure) => app.target = measure
+    :char('l') => app.toggle_lock()
+    :char('m') => app.match_target()
     :char('q') => ui.quit()
     else => return false
   }
 
   true
 }
+
+// The measures are numbered from 1, in the order of their columns.
+fn measure_for(digit: Char) -> Measure? { try Measure.all.get(try digit.to_digit(10) - 1) }

@@ -1,7 +1,7 @@
 // The measures that could give the larger number away, and when two values count as a match.
 import math { pi, tau }
 import ./band
-import ./dot { Dot }
+import ./dot { Dot, hundredths }
 
 pub table Measure | label: Str      | meaning: Str {
   area            | "total area"    | "the areas of all the dots, added up"
@@ -61,6 +61,10 @@ pub fn nearest_gaps(dots: [Dot]) -> List<F64> {
 fn rounded(value: F64) -> Amount {
   Amount.of(value.round().to_int() else panic("a measure is finite"))
     else panic("no panel has room for more")
+}
+
+pub fn amount_text(amount: Amount?) -> Text {
+  if amount is some(known) { hundredths(known) } else { "-" }
 }
 
 // Two values match if neither is more than 1% above the other.

@@ -4,18 +4,21 @@ import extra/tui { Style }
 import ./app { App }
 import ./dot { hundredths }
 import ./keys
+import ./measure { Measure, amount_text }
 import ./pair { Side }
 import ./picture
 
 const muted = Style { dim: true }
 const accent = Style { color: :cyan, bold: true }
+const good = Style { color: :green }
 const warning = Style { color: :red, bold: true }
 
 // This runs again after every key or timer, so the state is only changed inside a handler.
 pub fn show(edit app: App) {
   ui.with_size((columns, rows) => panels(app, columns, rows))
+  measures(app)
   ui.column(height: :fixed(2), () => status(app))
-  ui.label("arrows move  space place  enter carry  +/- size  tab side  q quit", style: muted)
+  ui.label("space place  +/- size  tab side  1-5 pick  l lock  m match  q quit", style: muted)
   ui.on_event(event => event is :key(key, :plain) and keys.press(edit app, key))
 }
 
@@ -44,6 +47,47 @@ fn one_panel(app: App, side: Side, height: Size) {
       picture.draw(edit frame, panel, if is_active { (app.x, app.y) } else { none })
     }),
   )
+}
+
+// A table with a column for each measure.
+fn measures(app: App) {
+  pair = app.pair()
+  table_row("", measure => {
+    is_target = measure == app.target
+    (
+      "{if is_target { "▶" } else { "" }}{Int(measure) + 1} {measure.label}",
+      Style { bold: true, reverse: is_target },
+    )
+  })
+
+  for side in Side.all {
+    table_row(side.name, measure => {
+      amount = amount_text(pair.panel(side).value(measure))
+      if app.locked == measure { ("locked {amount}", accent) } else { (amount, Style {}) }
+    })
+  }
+
+  table_row("apart", measure => match pair.status(measure) {
+    :matched => ("matched {pair.percent_apart(measure) else "-"}", good)
+    :not_reached => ("NOT REACHED", warning)
+    :unmatched => (pair.percent_apart(measure) else "-", Style {})
+  })
+}
+
+fn table_row(title: Str, cell: fn(Measure) -> (Text, Style)) {
+  ui.row(() => {
+    ui.spacer()
+    ui.label(title, style: muted, width: :fixed(5))
+    for measure in Measure.all {
+      (text, style) = cell(measure)
+      ui.row(width: :fixed(max(measure.label.size + 4, 14)), () => {
+        ui.spacer()
+        ui.label(text, style: style)
+      })
+    }
+
+    ui.spacer()
+  })
 }
 
 fn status(app: App) {

@@ -58,3 +58,39 @@ test "a key that needs a dot says so" {
 test "any size of terminal will do" (columns: u8, rows: u8) {
   expect after([], " ", (columns % 100, rows % 40)).0.pairs.size == 1
 }
+
+// Returns the words of the table's row that has this title.
+fn table_words(screen: Str, title: Str) -> Text {
+  line = screen.lines().first_where(row => row.trim().starts_with(title)) else panic("no such row")
+  line.words().list().join(" ")
+}
+
+test "the measures follow each edit" {
+  (_, screen) = from_blank(" \t {right.repeat(4)} +")
+  expect table_words(screen, "left") == "left 28.27 18.85 - 28.27 28.27"
+  expect table_words(screen, "right") == "right 61.46 39.27 3.75 93.25 30.73"
+  expect table_words(screen, "apart") == "apart 117.5% 108.4% - 229.9% 8.8%"
+}
+
+test "one measure is matched and locked, and then a second is matched" {
+  (app, screen) = after([], "\tlm4m")
+  expect app.pair().status(:area) == :matched and app.pair().status(:band) == :matched
+  expect screen.contains("Matched band area with total area locked.")
+  expect table_words(screen, "left").starts_with("left locked 226.19")
+}
+
+test "a match that isn't reached says so, and stays in the table" {
+  expect after([], "5l1m").1.contains("NOT REACHED: total area with dot size locked. 100.1% apart.")
+  expect table_words(after([], "5l1m{up}").1, "apart").starts_with("apart NOT REACHED")
+  expect from_blank(" 3m").1.contains("NOT REACHED: spacing. A panel has too few dots.")
+}
+
+test "a match that costs an earlier one says so" {
+  expect after([], "m2m").1.contains("No longer matched: total area.")
+}
+
+test "a second l unlocks, and locking another measure moves the lock" {
+  expect after([], "ll").0.locked is none and after([], "l3l").0.locked == :spacing
+}
+
+test "a digit that names no measure does nothing" { expect after([], "2069").0.target == :outline }
