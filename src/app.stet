@@ -18,17 +18,30 @@ const first_radius = 300
 // The answer to the last key.
 pub data Notice { text: Text = "", is_warning: Bool = false }
 
+// What has to be done to a pair to undo an edit.
+type Undo = restore(Size, Pair) | remove(Size) | insert(Size, Pair)
+
+// A dot's whole journey is one step of undo, so only its first move is recorded.
+type Hand = empty | lifted | moving
+
+// A dialog that covers the main screen.
+pub type Dialog = new_pair
+
 pub type App {
   pub readonly pairs: List<Pair>,
   pub readonly current: Size = 0,
   pub readonly side: Side = :left,
   pub readonly x: Coordinate = 5000,
   pub readonly y: Coordinate = 5000,
-  pub readonly is_carrying: Bool = false,
   pub target: Measure = :area,
   pub readonly locked: Measure? = none,
   pub notice: Notice = Notice {},
+  pub dialog: Dialog? = none,
+  pub typed_numbers: Text = "",
+  hand: Hand = :empty,
   steps: Steps = :coarse,
+  // Frozen, since the whole state is copied for each key.
+  history: List<Frozen<Undo>> = [],
   rng: Rng,
 } where current < pairs.size
 
@@ -52,6 +65,8 @@ pub fn App.chosen(self) -> (Size, Dot)? {
   (index, @panel().dots[index])
 }
 
+pub fn App.is_carrying(self) -> Bool { @hand is not :empty }
+
 pub fn App.say(edit self, text: Str) { @notice = Notice { text } }
 
 pub fn App.warn(edit self, text: Str) { @notice = Notice { text, is_warning: true } }
@@ -62,11 +77,20 @@ fn App.ask_for_dot(edit self) {
   @warn("There's no dot under the cursor. Press . to go to one.")
 }
 
-fn App.set_pair(edit self, take pair: Pair) { @pairs[@current] = pair }
+fn App.set_pair(edit self, take pair: Pair) {
+  if pair == @pair() { return }
+  @record(:restore(@current, @pair()))
+  @pairs[@current] = pair
+}
+
+fn App.record(edit self, take undo: Undo) {
+  @history.push(Frozen.of(undo))
+  if @hand is :moving { @hand = :lifted }
+}
 
 fn App.set_panel(edit self, take panel: Panel) { @set_pair(@pair().with_panel(@side, panel)) }
 
-pub fn App.switch_side(edit self) { (@side, @is_carrying) = (@side.other(), false) }
+pub fn App.switch_side(edit self) { (@side, @hand) = (@side.other(), :empty) }
 
 pub fn App.toggle_steps(edit self) {
   @steps = if @steps is :coarse { :fine } else { :coarse }
@@ -77,10 +101,13 @@ pub fn App.toggle_steps(edit self) {
 // Moves the cursor by so many steps, with the dot that it's carrying.
 pub fn App.move(edit self, across: Int, down: Int) {
   (dx, dy) = (across * @steps.move, down * @steps.move)
-  if @is_carrying and @chosen() is some((index, dot)) {
+  if @is_carrying() and @chosen() is some((index, dot)) {
     moved = dot_at(dot.x + dx, dot.y + dy, dot.radius) else return @refuse(:off_panel)
-    @set_panel(@panel().replacing(index, moved) catch misfit { return @refuse(misfit) })
-    (@x, @y) = (moved.x, moved.y)
+    panel = @panel().replacing(index, moved) catch misfit { return @refuse(misfit) }
+    is_under_way = @hand is :moving
+    @set_panel(panel)
+    if is_under_way { _ = @history.pop() }
+    (@x, @y, @hand) = (moved.x, moved.y, :moving)
   } else {
     (@x, @y) = ((@x + dx).clamp(0, panel_size), (@y + dy).clamp(0, panel_size))
   }
@@ -95,12 +122,12 @@ pub fn App.jump(edit self, direction: Int) {
 
   index = if @chosen() is some((from, _)) { (from + direction).floor_mod(count) } else { 0 }
   dot = @panel().dots[index]
-  (@x, @y, @is_carrying) = (dot.x, dot.y, false)
+  (@x, @y, @hand) = (dot.x, dot.y, :empty)
 }
 
 pub fn App.toggle_carrying(edit self) {
   (_, dot) = @chosen() else return @ask_for_dot()
-  (@x, @y, @is_carrying) = (dot.x, dot.y, not @is_carrying)
+  (@x, @y, @hand) = (dot.x, dot.y, if @is_carrying() { :empty } else { :lifted })
 }
 
 // The new dot is as large as the last one on the panel.
@@ -112,7 +139,7 @@ pub fn App.place_dot(edit self) {
 pub fn App.remove_dot(edit self) {
   (index, _) = @chosen() else return @ask_for_dot()
   @set_panel(@panel().removing(index))
-  @is_carrying = false
+  @hand = :empty
 }
 
 pub fn App.resize_dot(edit self, direction: Int) {
@@ -137,6 +164,60 @@ fn App.resized(self, dot: Dot, direction: Int) -> Dot? {
 
 fn App.refuse_shrinking(edit self) { @warn("A radius can't be under {hundredths(min_radius)}.") }
 
+// Goes to the next pair for 1, and the one before for -1.
+pub fn App.turn_page(edit self, direction: Int) {
+  (@current, @hand) = ((@current + direction).floor_mod(@pairs.size), :empty)
+}
+
+pub fn App.ask_for_numbers(edit self) { (@dialog, @typed_numbers) = (:new_pair, "") }
+
+// Adds a pair after the last, with the two numbers of dots that were typed.
+pub fn App.add_pair(edit self) {
+  [some(left), some(right)] = @typed_numbers.words().map(word => Size.of(try word.to_int()))
+    else return @warn("Type two whole numbers, such as 8 16.")
+
+  pair =
+    scattered_pair(left, right, edit @rng) else return @warn("There's no room for so many dots.")
+  @record(:remove(@pairs.size))
+  @pairs.push(pair)
+  (@current, @hand, @dialog, @notice) = (@pairs.size - 1, :empty, none, Notice {})
+}
+
+// A set always has a pair, so the only one is emptied instead.
+pub fn App.delete_pair(edit self) {
+  if @pairs.size == 1 {
+    @set_pair(Pair.empty())
+  } else {
+    index = @current
+    @record(:insert(index, @pair()))
+    @remove_pair(index)
+  }
+
+  @hand = :empty
+  @say("Deleted the pair. Press u to undo.")
+}
+
+fn App.remove_pair(edit self, index: Size) {
+  @current = min(index, @pairs.size - 2)
+  _ = @pairs.remove(index)
+}
+
+// Undoes the last edit, and goes to the pair that it was made in.
+pub fn App.undo(edit self) {
+  last = @history.pop() else return @warn("There's nothing to undo.")
+  match last.value {
+    :restore(index, pair) => (@pairs[index], @current) = (pair, index)
+    :remove(index) => @remove_pair(index)
+    :insert(index, pair) => {
+      @pairs.insert(index, pair)
+      @current = index
+    }
+  }
+
+  @hand = :empty
+  @say("Undone.")
+}
+
 // Locks the chosen measure in place of any other, or unlocks it.
 pub fn App.toggle_lock(edit self) {
   if @locked == @target {
@@ -154,7 +235,7 @@ pub fn App.toggle_lock(edit self) {
 pub fn App.match_target(edit self) {
   before = copy @pair()
   @set_pair(adjusted(before, @side, @target, @locked))
-  @is_carrying = false
+  @hand = :empty
   @notice = outcome(before, @pair(), @target, @locked)
 }
 
@@ -183,7 +264,7 @@ fn outcome(before: Pair, after: Pair, target: Measure, locked: Measure?) -> Noti
   advice = if after.percent_apart(target) is none {
     "A panel has too few dots."
   } else {
-    "Try from the other panel."
+    "Try from the other panel, or u to undo."
   }
 
   Notice { text: "NOT REACHED: {target.label}{lock}.{apart}{cost} {advice}", is_warning: true }

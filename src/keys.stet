@@ -26,6 +26,11 @@ pub fn press(edit app: App, key: Key) -> Bool {
     :char(digit) if measure_for(digit) is some(measure) => app.target = measure
     :char('l') => app.toggle_lock()
     :char('m') => app.match_target()
+    :char('n') => app.ask_for_numbers()
+    :char(']') | :page_down => app.turn_page(1)
+    :char('[') | :page_up => app.turn_page(-1)
+    :char('D') => app.delete_pair()
+    :char('u') => app.undo()
     :char('q') => ui.quit()
     else => return false
   }

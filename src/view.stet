@@ -1,7 +1,8 @@
 // What the screen shows.
 import extra/term_ui as ui
 import extra/tui { Style }
-import ./app { App }
+import ./app { App, Notice }
+import ./cue
 import ./dot { hundredths }
 import ./keys
 import ./measure { Measure, amount_text }
@@ -18,8 +19,24 @@ pub fn show(edit app: App) {
   ui.with_size((columns, rows) => panels(app, columns, rows))
   measures(app)
   ui.column(height: :fixed(2), () => status(app))
-  ui.label("space place  +/- size  tab side  1-5 pick  l lock  m match  q quit", style: muted)
+  ui.row(gap: 2, () => {
+    ui.label("Pair {app.current + 1} of {app.pairs.size}", style: accent)
+    ui.label("tab side  1-5 pick  l lock  m match  n new  q quit", style: muted)
+  })
+
   ui.on_event(event => event is :key(key, :plain) and keys.press(edit app, key))
+  if app.dialog is some(:new_pair) { new_pair_dialog(edit app) }
+}
+
+fn new_pair_dialog(edit app: App) {
+  ui.dialog("new pair", "New pair", () => {
+    ui.text(
+      "How many dots on the left and on the right? Type 8 16, say, or 0 0 to place them all yourself."
+    )
+    if ui.text_input("numbers", edit app.typed_numbers) { app.add_pair() }
+    ui.label(app.notice.text, style: warning)
+    if ui.is_pressed(:escape) { (app.dialog, app.notice) = (none, Notice {}) }
+  })
 }
 
 // Draws the two panels as the largest squares that fit. A character is twice as tall as it's wide.
@@ -72,6 +89,14 @@ fn measures(app: App) {
     :not_reached => ("NOT REACHED", warning)
     :unmatched => (pair.percent_apart(measure) else "-", Style {})
   })
+
+  table_row("set", measure => {
+    if cue.flag(app.pairs, measure) is some(lean) {
+      ("FLAG: {lean.name}", warning)
+    } else {
+      ("no flag", muted)
+    }
+  })
 }
 
 fn table_row(title: Str, cell: fn(Measure) -> (Text, Style)) {
@@ -95,7 +120,7 @@ fn status(app: App) {
     ui.text(app.notice.text, style: if app.notice.is_warning { warning } else { Style {} })
   } else if app.chosen() is some((index, dot)) {
     place = "{hundredths(dot.x)}, {hundredths(dot.y)}, radius {hundredths(dot.radius)}"
-    ui.label("{if app.is_carrying { "Carrying dot" } else { "Dot" }} {index + 1} at {place}")
+    ui.label("{if app.is_carrying() { "Carrying dot" } else { "Dot" }} {index + 1} at {place}")
   } else {
     ui.label("Cursor at {hundredths(app.x)}, {hundredths(app.y)}")
   }

@@ -94,3 +94,80 @@ test "a second l unlocks, and locking another measure moves the lock" {
 }
 
 test "a digit that names no measure does nothing" { expect after([], "2069").0.target == :outline }
+
+fn counts(app: App) -> List<(Size, Size)> {
+  app.pairs.map(pair => (pair.left.count(), pair.right.count()))
+}
+
+test "pairs are added, turned through and deleted" {
+  (app, screen) = after([], "n6 3\rn0 0\r")
+  expect counts(app) == [(8, 16), (6, 3), (0, 0)] and screen.contains("Pair 3 of 3")
+  expect counts(after([], "n6 3\rn0 0\r[D").0) == [(8, 16), (0, 0)]
+  expect counts(after([], "n6 3\r]D").0) == [(6, 3)]
+  expect counts(after([], "D").0) == [(0, 0)]
+}
+
+test "a new pair needs two numbers" {
+  (app, screen) = after([], "n{each("", "8", "8 -1", "8 x", "1 2 3", "1.5 2", "q")}\r")
+  expect app.pairs.size == 1 and screen.contains("Type two whole numbers")
+}
+
+test "keys in the dialog don't reach the panels, and Escape closes it" {
+  (app, screen) = after([Pair.empty()], "n {up}\t\x1b")
+  expect app.pairs == [Pair.empty()] and (app.side, app.y) == (:left, 5000)
+  expect not screen.contains("New pair")
+}
+
+test "the flags are for the whole set, and follow each edit" {
+  pairs = [
+    Pair { left: row_of(2, 300), right: row_of(4, 200) },
+    Pair { left: row_of(4, 225), right: row_of(2, 350) },
+  ]
+  expect table_words(after(pairs, "").1, "set")
+    == "set FLAG: lower FLAG: higher FLAG: higher FLAG: higher FLAG: lower"
+  expect table_words(after(pairs, "]>").1, "set").starts_with("set no flag FLAG: higher")
+}
+
+test "carrying a dot is one step of undo" {
+  expect from_blank(" \r{up.repeat(5)}u").0.pair().left == panel_of([(5000, 5000, 300)])
+  expect from_blank(" \r{up}+{up}{up}u").0.pair().left == panel_of([(5000, 4750, 325)])
+}
+
+const editing_keys = [
+  " ",
+  "\r",
+  "\t",
+  up,
+  right,
+  left,
+  ".",
+  ",",
+  "x",
+  "+",
+  "-",
+  "<",
+  ">",
+  "f",
+  "[",
+  "]",
+  "D",
+  "u",
+  "1",
+  "2",
+  "3",
+  "4",
+  "5",
+  "l",
+  "m",
+  "n2 3\r",
+  ".\r{up}",
+  ".+",
+]
+
+type Choices = List<u8> where it.size <= 30
+
+test "whatever is typed, undo leads back to the start" (choices: Choices) {
+  start = [Pair { left: row_of(2, 300), right: row_of(3, 200) }]
+  typed = choices.map(choice => editing_keys[choice % editing_keys.size]).join("")
+  expect after(start, typed + "u".repeat(choices.size)).0.pairs == start
+}
