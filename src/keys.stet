@@ -4,6 +4,25 @@ import extra/tui { Key }
 import ./app { App, Notice }
 import ./measure { Measure }
 
+pub const help = """
+  arrows  move the cursor            tab     go to the other panel
+  . ,     next dot, previous         f       fine or coarse steps
+  space   place a dot                x       remove the dot
+  enter   pick up or put down        + -     resize the dot
+  u       undo                       > <     resize all the panel's dots
+
+  1-5     pick a measure
+  m       adjust this panel until that measure matches the other panel
+  l       lock that measure, so that matching another won't change it
+
+  n       new pair                   ] [     next pair, previous
+  D       delete the pair            r       read the report
+  q       quit
+
+  FLAG means that in every pair, the panel with more dots is higher in
+  that measure, or in every pair it's lower.
+  """
+
 // Returns false if the key means nothing.
 pub fn press(edit app: App, key: Key) -> Bool {
   app.notice = Notice {}
@@ -31,6 +50,8 @@ pub fn press(edit app: App, key: Key) -> Bool {
     :char('[') | :page_up => app.turn_page(-1)
     :char('D') => app.delete_pair()
     :char('u') => app.undo()
+    :char('r') => app.dialog = :report
+    :char('?') => app.dialog = :help
     :char('q') => ui.quit()
     else => return false
   }

@@ -6,7 +6,7 @@ import ./dot { Dot, hundredths }
 pub table Measure | label: Str      | meaning: Str {
   area            | "total area"    | "the areas of all the dots, added up"
   outline         | "total outline" | "the circumferences of all the dots, added up"
-  spacing         | "spacing"       | "the average gap from a dot's edge to the nearest other edge"
+  spacing         | "spacing"       | "the average gap to the nearest dot, edge to edge"
   band            | "band area"     | "the area inside a band stretched around the dots' edges"
   size            | "dot size"      | "the average area of one dot"
 }

@@ -8,6 +8,7 @@ import ./keys
 import ./measure { Measure, amount_text }
 import ./pair { Side }
 import ./picture
+import ./report { report }
 
 const muted = Style { dim: true }
 const accent = Style { color: :cyan, bold: true }
@@ -21,11 +22,25 @@ pub fn show(edit app: App) {
   ui.column(height: :fixed(2), () => status(app))
   ui.row(gap: 2, () => {
     ui.label("Pair {app.current + 1} of {app.pairs.size}", style: accent)
-    ui.label("tab side  1-5 pick  l lock  m match  n new  q quit", style: muted)
+    ui.label("1-5 pick  l lock  m match  r report  ? all keys  q quit", style: muted)
   })
 
   ui.on_event(event => event is :key(key, :plain) and keys.press(edit app, key))
-  if app.dialog is some(:new_pair) { new_pair_dialog(edit app) }
+  dialog = app.dialog else return
+  match dialog {
+    :new_pair => new_pair_dialog(edit app)
+    :report => reading_dialog(edit app, "Report", report(app.pairs))
+    :help => reading_dialog(edit app, "Keys", keys.help)
+  }
+}
+
+fn reading_dialog(edit app: App, title: Str, text: Str) {
+  lines = text.lines()
+  ui.dialog(title, title, width: :fixed(80), height: :fill, () => {
+    ui.scroll_list("lines", lines.size, index => ui.label(lines[index]))
+    ui.label("arrows scroll  esc close", style: muted)
+    if ui.is_pressed(:escape) or ui.is_pressed(:char('q')) { app.dialog = none }
+  })
 }
 
 fn new_pair_dialog(edit app: App) {

@@ -171,3 +171,14 @@ test "whatever is typed, undo leads back to the start" (choices: Choices) {
   typed = choices.map(choice => editing_keys[choice % editing_keys.size]).join("")
   expect after(start, typed + "u".repeat(choices.size)).0.pairs == start
 }
+
+test "the report can be read to its end, and closed" {
+  expect after([], "r").1.contains("FLAG total area: higher with more dots in 1 of 1")
+  expect after([], "r\x1b[F").1.contains("the average gap to the nearest dot, edge to edge")
+  expect not after([], "r{each("q", "\x1b")}").1.contains("Report")
+}
+
+test "all of the help fits on the screen" {
+  (_, screen) = after([], "?")
+  expect keys.help.lines().all(line => screen.contains(line))
+}

@@ -1,0 +1,71 @@
+import ./samples { generated_panel, panel_of, row_of }
+
+test "the coordinates have a row for each dot" {
+  pairs = [
+    Pair { left: panel_of([(1205, 7007, 333)]), right: row_of(2, 50) },
+    Pair { ..Pair.empty(), right: row_of(1, 900) },
+  ]
+  expect coordinates(pairs) == """
+    pair,side,dot,x,y,radius
+    1,left,1,12.05,70.07,3.33
+    1,right,1,10.00,50.00,0.50
+    1,right,2,20.00,50.00,0.50
+    2,right,1,10.00,50.00,9.00
+
+    """
+}
+
+type Exact = Decimal(2)
+data Row is csv.Csv { pair: Int, side: Text, x: Exact, y: Exact, radius: Exact }
+
+test "the coordinates read back as the same dots" (left: [(u8, u8, u8)], right: [(u8, u8, u8)]) {
+  pair = Pair { left: generated_panel(left), right: generated_panel(right) }
+  rows = csv.decode<Row>(coordinates([Pair.empty(), pair]), ',')
+  side = each(Side.all)
+  found = rows.filter(row => row.pair == 2 and row.side == side.name)
+  expect panel_of(found.map(row => (row.x.units, row.y.units, row.radius.units)))
+    == pair.panel(side)
+}
+
+test "a whole report" {
+  pairs = [
+    Pair { left: row_of(2, 400), right: row_of(4, 201), asked: [:outline, :band] },
+    Pair { left: row_of(3, 300), right: row_of(1, 300), asked: [:spacing] },
+  ]
+  expect report(pairs).starts_with("""
+    Dot Display Balancer: report on 2 pairs
+
+    Measures that pick out the larger number in every pair
+      FLAG total outline: higher with more dots in 2 of 2 (1 within 1%)
+      FLAG spacing: higher with more dots in 1 of 1
+      FLAG band area: higher with more dots in 2 of 2
+
+    Matches that were asked for and not reached
+      NOT REACHED in pair 1: band area, 2.4% apart
+      NOT REACHED in pair 2: spacing, too few dots
+
+    The panel with more dots, against the one with fewer
+                        higher      lower      equal  can't say
+      total area             1          1          0          0
+      total outline          2          0          0          0
+      spacing                1          0          0          1
+      band area              2          0          0          0
+      dot size               0          1          1          0
+      The larger number is on the left in 1, and on the right in 1.
+
+    Pair 1: 2 left, 4 right
+                          left      right      apart
+      total area        100.53      50.77      98.1%  not matched
+      total outline      50.27      50.52       0.5%  matched
+      spacing             2.00       5.98     199.0%  not matched
+      band area         130.27     133.29       2.4%  NOT REACHED
+      dot size           50.27      12.69     296.2%  not matched
+
+    Pair 2: 3 left, 1 right
+    """)
+}
+
+test "a set with nothing to compare isn't given a clean bill" {
+  expect report([Pair { left: row_of(3, 400), right: row_of(3, 100) }])
+    .contains("Nothing could be checked")
+}
