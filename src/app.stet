@@ -36,6 +36,7 @@ pub type App {
   pub target: Measure = :area,
   pub readonly locked: Measure? = none,
   pub notice: Notice = Notice {},
+  pub save_problem: Text? = none,
   pub dialog: Dialog? = none,
   pub typed_numbers: Text = "",
   hand: Hand = :empty,

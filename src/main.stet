@@ -1,41 +1,104 @@
-// balancer
+// balancer FOLDER
 //
-// Shows a screen on the terminal until the user quits.
+// Edits the set of dot pictures in FOLDER, and saves it there as it changes.
 import cli
 import io
 import screen_io { ScreenIo }
+import system
 import terminal
 import extra/term_ui as ui
 import ./app { App }
+import ./folder
+import ./pair { Pair }
+import ./saved
 import ./view
 
-// Arranges pairs of dot pictures for number studies.
-data Options is cli.Cli {}
+// Arranges pairs of dot pictures for number studies. FOLDER holds the set, and is made if it's new.
+data Options { folder: cli.File }
+
+Options is cli.Cli { folder as "FOLDER" }
 
 // How long the program has to finish after a signal such as SIGTERM.
 const time_to_stop = 5s
 
+const save_interval = 500ms
+
+// `on_disk` is what the folder is known to hold. After a failed save, that isn't known.
+type Work { app: App, on_disk: Frozen<List<Pair>>? }
+
+type Failure { message: LogLine }
+
+fn Work.is_saved(self) -> Bool { @on_disk is some(pairs) and pairs.value == @app.pairs }
+
+fn Work.save(edit self, path: Path) {
+  if @is_saved() { return }
+  @on_disk = none
+  folder.save(path, @app.pairs)
+  (@on_disk, @app.save_problem) = (Frozen.of(@app.pairs), none)
+}
+
+// Editing goes on after a failed save, which is shown until a later one succeeds.
+fn Work.autosave(edit self, path: Path) {
+  if not @is_saved() and ui.every("save", save_interval) {
+    @save(path) catch e { @app.save_problem = "{e}" }
+  }
+}
+
+fn open(path: Path) -> Work {
+  pairs = folder.load(path) catch e {
+    reason: LogLine = match e {
+      io.Error(problem) => "{problem}"
+      saved.Unreadable(problem) => "{system.unquoted_line(problem.reason)}"
+    }
+
+    fail Failure { message: "can't read set.json: {reason}" }
+  }
+
+  Work { app: App.new(pairs, Random.below(Int.max_value())), on_disk: Frozen.of(pairs) }
+}
+
 // Takes over the terminal, runs the view until it ends, and then puts the terminal back.
-fn run_on_screen(edit app: App) -> ui.Ending {
+fn run_on_screen(edit work: Work, path: Path) -> ui.Ending {
   (ending, received) = terminal.full_screen(time_to_stop, screen => with ScreenIo = screen.io() {
-    ui.run(edit app, (edit draft, edit provider) => with ui.View = edit provider {
-      view.show(edit draft)
+    options = ui.Options { uses_mouse: false, uses_alt: false }
+    ui.run(edit work, options, (edit draft, edit provider) => with ui.View = edit provider {
+      view.show(edit draft.app)
+      draft.autosave(path)
     })
-  })
+  }) catch e {
+    fail Failure { message: "can't use the terminal: {e}" }
+  }
 
   // If a signal stopped the program, it exits by that signal once main has returned.
   if received is some(signal) { Signals.exit_with_signal(signal) }
   ending
 }
 
-fn main() -> u8 {
-  _ = cli.read<Options>("balancer") catch e { return cli.report(e) }
-  var app = App.new([], Random.below(Int.max_value()))
-  ending = run_on_screen(edit app) catch e {
-    return io.report(1, "balancer: can't use the terminal: {e}")
+fn run(path: Path) -> ui.Ending {
+  io.make_folders(path) catch e { fail Failure { message: "can't make the folder: {e}" } }
+
+  // Two copies would save over each other's work.
+  _lock = io.lock("{path}/", 0s) catch e {
+    if e.reason is :busy {
+      fail Failure { message: "that folder is open in another window" }
+    }
+
+    fail Failure { message: "can't open the folder: {e}" }
   }
 
-  // Save the user's work however it ended, but act on what they chose only after a quit.
+  var work = open(path)
+  ending = run_on_screen(edit work, path)
+  work.save(path) catch e {
+    Console.print(saved.encode(work.app.pairs))
+    fail Failure { message: "can't save, so keep the text above as set.json: {e}" }
+  }
+
+  ending
+}
+
+fn main() -> u8 {
+  options = cli.read<Options>("balancer") catch e { return cli.report(e) }
+  ending = run(options.folder.path()) catch e { return io.report(1, "balancer: {e.message}") }
   match ending {
     :quit => 0
     :interrupted => 130  // as a shell reports Ctrl-C

@@ -1,9 +1,10 @@
 // These tests run the real main on a fake terminal. Time is simulated, so waiting takes no time.
 import sockets { FakeSignals }
-import system { FakeEnv, FakeLog, FakeStdin, FakeStdout }
+import system { FakeDisk, FakeEnv, FakeLog, FakeStdin, FakeStdout }
 import unix { FakeTerminal }
 
-with Env = FakeEnv.new(),
+with Env = FakeEnv { vars: Map(), arguments: ["study"] },
+  Fs, Disk, FileInfo, FileControl = FakeDisk.new(),
   Log = FakeLog.new(),
   Signals = FakeSignals.new(),
   Stdin = FakeStdin { input: [], stays_open: true },
@@ -35,4 +36,43 @@ test "the terminal is put back after SIGTERM" {
 test "it says so if there's no terminal" {
   Terminal.attached = false
   expect main() == 1 and Log.lines.any(line => line.contains("can't use the terminal"))
+}
+
+fn saved_counts() -> List<(Size, Size)> {
+  folder.load("study").map(pair => (pair.left.count(), pair.right.count()))
+}
+
+test "a set is saved however the program ends, and opened again" {
+  run_as_written()
+  Stdin.after(1s, "n2 3\r")
+  match each(0..3) {
+    0 => Stdin.after(1100ms, "q")
+    1 => Stdin.after(1100ms, "\x03")
+    else => Signals.after(1100ms, :hup)
+  }
+
+  _ = main()
+  expect saved_counts() == [(8, 16), (2, 3)]
+
+  Stdin.after(1s, ".xq")
+  expect main() == 0 and saved_counts() == [(7, 16), (2, 3)]
+}
+
+test "work that can't be saved is said to be, and printed at the end" {
+  run_as_written()
+  io.make_folders("study")
+  Fs.free_bytes = 0
+  Stdin.after(1s, "D ")
+  Stdin.after(2s, "q")
+  expect main() == 1 and Stdout.out.contains("NOT SAVED")
+  expect Stdout.out.contains(`{"pairs":[{"left":[{"x":5000,"y":5000,"radius":300}],"right":[]`)
+}
+
+test "a file that can't be read is left alone" {
+  run_as_written()
+  io.make_folders("study")
+  io.save("study/set.json", "shopping list")
+  Stdin.after(1s, "q")
+  expect main() == 1 and io.read_text("study/set.json") == "shopping list"
+  expect Log.lines.any(line => line.contains("can't read set.json"))
 }

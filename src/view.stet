@@ -20,6 +20,7 @@ pub fn show(edit app: App) {
   ui.with_size((columns, rows) => panels(app, columns, rows))
   measures(app)
   ui.column(height: :fixed(2), () => status(app))
+  if app.save_problem is some(problem) { ui.label("NOT SAVED: {problem}", style: warning) }
   ui.row(gap: 2, () => {
     ui.label("Pair {app.current + 1} of {app.pairs.size}", style: accent)
     ui.label("1-5 pick  l lock  m match  r report  ? all keys  q quit", style: muted)
