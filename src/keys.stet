@@ -1,4 +1,4 @@
-// What each key does on the main screen.
+// What each key does on the main screen, apart from e, which main.stet takes since it writes files.
 import extra/term_ui as ui
 import extra/tui { Key }
 import ./app { App, Notice }
@@ -17,7 +17,7 @@ pub const help = """
 
   n       new pair                   ] [     next pair, previous
   D       delete the pair            r       read the report
-  q       quit
+  q       quit                       e       export the dots and the report
 
   FLAG means that in every pair, the panel with more dots is higher in
   that measure, or in every pair it's lower.

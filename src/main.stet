@@ -44,6 +44,11 @@ fn Work.autosave(edit self, path: Path) {
   }
 }
 
+fn export(edit app: App, path: Path) {
+  folder.export(path, app.pairs) catch e { return app.warn("NOT EXPORTED: {e}") }
+  app.say("Exported coordinates.csv and report.txt to {path.display()}.")
+}
+
 fn open(path: Path) -> Work {
   pairs = folder.load(path) catch e {
     reason: LogLine = match e {
@@ -63,6 +68,7 @@ fn run_on_screen(edit work: Work, path: Path) -> ui.Ending {
     options = ui.Options { uses_mouse: false, uses_alt: false }
     ui.run(edit work, options, (edit draft, edit provider) => with ui.View = edit provider {
       view.show(edit draft.app)
+      if ui.is_pressed(:char('e')) { export(edit draft.app, path) }
       draft.autosave(path)
     })
   }) catch e {

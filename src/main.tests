@@ -2,6 +2,7 @@
 import sockets { FakeSignals }
 import system { FakeDisk, FakeEnv, FakeLog, FakeStdin, FakeStdout }
 import unix { FakeTerminal }
+import ./report { coordinates, report }
 
 with Env = FakeEnv { vars: Map(), arguments: ["study"] },
   Fs, Disk, FileInfo, FileControl = FakeDisk.new(),
@@ -75,4 +76,32 @@ test "a file that can't be read is left alone" {
   Stdin.after(1s, "q")
   expect main() == 1 and io.read_text("study/set.json") == "shopping list"
   expect Log.lines.any(line => line.contains("can't read set.json"))
+}
+
+test "e exports the set as it is on the screen" {
+  run_as_written()
+  Stdin.after(1s, "e\tm")
+  Stdin.after(2s, "n3 2\re")
+  Stdin.after(3s, "q")
+  expect main() == 0 and Stdout.out.contains("Exported")
+  pairs = folder.load("study")
+  expect pairs.size == 2 and pairs[0].status(:area) == :matched
+  expect io.read_text("study/coordinates.csv") == coordinates(pairs)
+  expect io.read_text("study/report.txt") == report(pairs)
+}
+
+test "an export that fails says so" {
+  run_as_written()
+  io.make_folders("study/coordinates.csv")
+  Stdin.after(1s, "e")
+  Stdin.after(2s, "q")
+  expect main() == 0 and Stdout.out.contains("NOT EXPORTED") and not io.exists("study/report.txt")
+}
+
+test "a second copy is kept out of the folder" {
+  run_as_written()
+  io.make_folders("study")
+  _first = io.lock("study/")
+  expect main() == 1 and Log.lines.any(line => line.contains("open in another window"))
+  expect not io.exists("study/set.json")
 }

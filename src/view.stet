@@ -23,7 +23,7 @@ pub fn show(edit app: App) {
   if app.save_problem is some(problem) { ui.label("NOT SAVED: {problem}", style: warning) }
   ui.row(gap: 2, () => {
     ui.label("Pair {app.current + 1} of {app.pairs.size}", style: accent)
-    ui.label("1-5 pick  l lock  m match  r report  ? all keys  q quit", style: muted)
+    ui.label("1-5 pick  l lock  m match  r report  e export  ? keys  q quit", style: muted)
   })
 
   ui.on_event(event => event is :key(key, :plain) and keys.press(edit app, key))
