@@ -15,6 +15,8 @@ table Steps | move: Int | resize: Int {
 // The radius of the first dot that's placed on a panel.
 const first_radius = 300
 
+const welcome = "Arrows move, Space places a dot, + and - resize it, and Tab changes panel."
+
 // The answer to the last key.
 pub data Notice { text: Text = "", is_warning: Bool = false }
 
@@ -53,7 +55,7 @@ pub fn App.new(take pairs: List<Pair>, seed: Int) -> App {
     pairs.push(scattered_pair(8, 16, edit rng) else panic("16 dots fit"))
   }
 
-  App { pairs, rng }
+  App { pairs, rng, notice: Notice { text: welcome } }
 }
 
 pub fn App.pair(self) -> read Pair { @pairs[@current] }

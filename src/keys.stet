@@ -20,7 +20,8 @@ pub const help = """
   q       quit                       e       export the dots and the report
 
   FLAG means that in every pair, the panel with more dots is higher in
-  that measure, or in every pair it's lower.
+  that measure, or in every pair it's lower. It's slight if every one of
+  those pairs is within 1%, and so counts as matched.
   """
 
 // Returns false if the key means nothing.

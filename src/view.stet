@@ -6,13 +6,14 @@ import ./cue
 import ./dot { hundredths }
 import ./keys
 import ./measure { Measure, amount_text }
-import ./pair { Side }
+import ./pair { Pair, Side }
 import ./picture
 import ./report { report }
 
 const muted = Style { dim: true }
 const accent = Style { color: :cyan, bold: true }
 const good = Style { color: :green }
+const caution = Style { color: :yellow }
 const warning = Style { color: :red, bold: true }
 
 // This runs again after every key or timer, so the state is only changed inside a handler.
@@ -106,19 +107,20 @@ fn measures(app: App) {
     :unmatched => (pair.percent_apart(measure) else "-", Style {})
   })
 
-  table_row("set", measure => {
-    if cue.flag(app.pairs, measure) is some(lean) {
-      ("FLAG: {lean.name}", warning)
-    } else {
-      ("no flag", muted)
-    }
-  })
+  table_row("set", measure => flag_cell(app.pairs, measure))
+}
+
+// A measure that's matched in every pair can still lean one way, which is a milder fault.
+fn flag_cell(pairs: [Pair], measure: Measure) -> (Text, Style) {
+  lean = cue.flag(pairs, measure) else return ("no flag", muted)
+  is_slight = pairs.all(pair => cue.lean(pair, measure) is none or pair.status(measure) == :matched)
+  if is_slight { ("FLAG: slight", caution) } else { ("FLAG: {lean.name}", warning) }
 }
 
 fn table_row(title: Str, cell: fn(Measure) -> (Text, Style)) {
   ui.row(() => {
     ui.spacer()
-    ui.label(title, style: muted, width: :fixed(5))
+    ui.label(title, style: muted, width: :fixed(6))
     for measure in Measure.all {
       (text, style) = cell(measure)
       ui.row(width: :fixed(max(measure.label.size + 4, 14)), () => {

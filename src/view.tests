@@ -182,3 +182,13 @@ test "all of the help fits on the screen" {
   (_, screen) = after([], "?")
   expect keys.help.lines().all(line => screen.contains(line))
 }
+
+test "a flag on a measure that's matched in every pair is called slight" {
+  nearly = Pair { left: row_of(2, 400), right: row_of(4, 201) }
+  expect table_words(after([nearly], "").1, "set").starts_with("set FLAG: lower FLAG: slight")
+  apart = Pair { left: row_of(2, 400), right: row_of(4, 250) }
+  expect table_words(after([nearly, apart], "").1, "set")
+    .starts_with("set FLAG: lower FLAG: higher")
+}
+
+test "the first screen says how to edit" { expect after([], "").1.contains("Space places a dot") }
