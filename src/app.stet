@@ -236,6 +236,11 @@ pub fn App.toggle_lock(edit self) {
 
 // Adjusts the current panel until the chosen measure matches the other panel's.
 pub fn App.match_target(edit self) {
+  claim @pairs.size == (old @pairs).size and every i in 0..@pairs.size {
+    @pairs[i].left.count() == (old @pairs)[i].left.count()
+      and @pairs[i].right.count() == (old @pairs)[i].right.count()
+  }
+
   before = copy @pair()
   @set_pair(adjusted(before, @side, @target, @locked))
   @hand = :empty
