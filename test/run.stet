@@ -1,21 +1,15 @@
 // Types into the built program, PROGRAM, on a terminal of its own, and checks what it draws.
 //
-// Keep this to starting, a key or two and quitting. Test whole screens with a ui.Session.
+// It covers one short session, and the most crowded panel that there's room for.
 import exec
-import net
+import io
 import settings
 import tasks
 import extra/tui
 
-// Plays the program's output on `screen`, which is a terminal emulator, until that shows `text`.
-fn wait_for(terminal: net.Conn, edit screen: tui.Pane, text: Str) {
-  while not screen.frame(0).text().contains(text) {
-    output = tasks.limit_waits(10s, () => terminal.next()) catch _ { none }
-    _ = screen.push(output else panic("it didn't show {text}, but {screen.frame(0).text()}"))
-  }
-}
+type Window { child: exec.Child, screen: tui.Pane }
 
-fn main() {
+fn Window.open() -> Window {
   program = settings.program("PROGRAM") else panic("PROGRAM isn't set")
   options = exec.Start {
     input: :terminal,
@@ -26,14 +20,79 @@ fn main() {
   }
 
   :started(child) = exec.start("{program} study", options) else panic("it didn't start")
-  terminal = Exec.stream(child, :input) else panic("it has no terminal")
-  var screen = tui.Pane.new(80, 24, 0)
-  wait_for(terminal, edit screen, "▶ left: 8 dots")
-  terminal.add("\t".bytes)
-  wait_for(terminal, edit screen, "▶ right: 16 dots")
-  terminal.add("q".bytes)
+  Window { child, screen: tui.Pane.new(80, 24, 0) }
+}
+
+// Types the keys, and plays the program's output on a terminal emulator until that shows `text`.
+fn Window.press(edit self, keys: Str, text: Str) {
+  terminal = Exec.stream(@child, :input) else panic("it has no terminal")
+  terminal.add(keys.bytes)
+  while not @screen.frame(0).text().contains(text) {
+    output = tasks.limit_waits(30s, () => terminal.next()) catch _ { none }
+    _ = @screen.push(output else panic("it didn't show {text}, but {@screen.frame(0).text()}"))
+  }
+}
+
+fn Window.expect_exit(edit self, keys: Str, expected: Int) {
+  terminal = Exec.stream(@child, :input) else panic("it has no terminal")
+  if not keys.is_empty() { terminal.add(keys.bytes) }
 
   // Read to the end, since it can't end while the terminal's buffer is full.
-  while tasks.limit_waits(10s, () => terminal.next()) is not none {}
-  if not exec.wait_for_end(child) is :exited(0) { panic("it didn't end cleanly") }
+  while tasks.limit_waits(30s, () => terminal.next()) is not none {}
+  if not (exec.wait_for_end(@child) is :exited(code) and code == expected) {
+    panic("it didn't exit with {expected}")
+  }
+}
+
+fn expect_dots(count: Int) {
+  rows = io.read_text("study/coordinates.csv").lines().size - 1
+  if rows != count { panic("{rows} dots were exported, and not {count}") }
+}
+
+fn short_session() {
+  var window = Window.open()
+  window.press("", "▶ left: 8 dots")
+  window.press("\tlm", "Matched total area.")
+  window.press("5m", "NOT REACHED: dot size with total area locked.")
+  window.press("e", "Exported")
+
+  var second = Window.open()
+  second.expect_exit("", 1)
+
+  window.expect_exit("q", 0)
+  expect_dots(24)
+  if not io.read_text("study/report.txt").contains("NOT REACHED in pair 1: dot size") {
+    panic("the report leaves out the miss")
+  }
+
+  var again = Window.open()
+  again.press("", "NOT REACHED")
+  again.expect_exit("q", 0)
+}
+
+// The left panel is a honeycomb of the smallest dots, and the right has every other one.
+fn fullest_panel() {
+  honeycomb = List.filled_by(76 * 65, i => {
+    (row, column) = (i / 65, i % 65)
+    "\{\"x\":{100 + column * 150 + row % 2 * 75},\"y\":{100 + row * 130},\"radius\":50}"
+  })
+
+  half = List.filled_by(honeycomb.size / 2, i => honeycomb[2 * i])
+  io.make_folders("study")
+  io.save(
+    "study/set.json",
+    "\{\"pairs\":[\{\"left\":[{honeycomb.join(",")}],\"right\":[{half.join(",")}]}]}",
+  )
+
+  var window = Window.open()
+  window.press("", "4,940 dots")
+  window.press("m", "NOT REACHED: total area.")
+  window.press("e", "Exported")
+  window.expect_exit("q", 0)
+  expect_dots(4940 + 2470)
+}
+
+fn main() {
+  short_session()
+  fullest_panel()
 }
