@@ -8,7 +8,7 @@
 - **How close is a match?** The spec doesn't say. Here the higher value is at most 1% above the lower.
 - **Does a tiny difference "pick out" the larger number?** Here it does, since a missed flag costs more than a
   needless one. A measure that leans the same way in every pair is flagged even if some of those pairs are
-  matched, and the report says how many are.
+  matched, and the report says how many are. Likewise, one pair that leans the other way by a hair clears it.
 - **Is the size of one dot a measure?** The spec lists four measures, but also asks that size doesn't give the
   answer away. Matching total area in every pair makes the more numerous dots the smaller ones every time, so
   average dot size is a fifth measure here.
@@ -21,3 +21,23 @@
 5. Adjusting keeps the measure that I locked, and leaves the other panel alone.
 6. The exported coordinates are the dots that I saw, and the report beside them is about those dots.
 7. My work isn't lost without my being told, and a file that can't be read is never overwritten.
+
+## Other rules that a user would notice
+- Dots stay 0.5 units from each other and from the edge, and a radius is at least 0.5. Positions and sizes are whole
+  hundredths of a unit.
+- Spacing needs two dots, and dot size needs one. A pair that lacks a measure, or whose numbers are equal, neither
+  raises that flag nor clears it. One pair in which the values are exactly equal does clear it.
+- A match that's out of reach leaves the closest layout that was found. If that gains under 1%, the dots stay put.
+- A pair remembers each match that was asked for, unless that's undone. If a later edit or match spoils one, it's
+  shown as not reached.
+- Adjusting may move and resize any of the panel's dots. It tries resizing or spreading them all alike first, and
+  makes their sizes or gaps uneven only if that isn't enough.
+- The search gives up after a second or two, which only happens with hundreds of dots.
+- There's one lock. It binds only `m`, and not edits by hand. Neither it nor the undo history is saved.
+- A new pair's dots are scattered at random. It's refused if they find no room, which happens at about 1,800.
+- Deleting the only pair empties it.
+- `set.json` has lengths in hundredths, and `coordinates.csv` has them in units. An export replaces the last one, and
+  doesn't follow later edits. One that's cut short leaves no report, or the last export whole.
+- If a save fails, the screen says so and editing goes on. If it still fails at the end, the set is printed, and the
+  exit code is 1.
+- Only one copy of the program can have a folder open.
