@@ -1,5 +1,5 @@
 import math { pi }
-import ./samples { generated_panel, panel_of }
+import ./samples { generated_panel, irregular_panel, panel_of }
 
 fn area_around(dots: [(Int, Int, Int)]) -> F64 { area(around(panel_of(dots).dots)) }
 
@@ -64,4 +64,12 @@ test "the area agrees with a polygon of many sides" (seeds: [(u8, u8, u8)]) {
 
   // A polygon of 360 sides has 0.005% less area than its circle.
   expect polygon - 0.01 <= exact <= polygon * 1.0001
+}
+
+type Tries = Size where it <= 60
+
+test "a panel's reading agrees with the polygon, for dots of any size" (tries: Tries, seed: u16) {
+  panel = irregular_panel(tries, seed)
+  polygon = polygon_area(panel.dots) / 100.0
+  expect panel.value(:band) is some(band) and polygon - 0.5 <= F64(band) <= polygon * 1.0001 + 0.5
 }

@@ -38,6 +38,14 @@ pub fn Dot.covers(self, x: Coordinate, y: Coordinate) -> Bool {
 
 // The distance from this dot's edge to the other's.
 pub fn Dot.gap_to(self, other: Dot) -> F64 {
+  claim result.abs() <= 20_001.0
+
+  // With both radii added back, it meets Pythagoras, apart from the floats' rounding.
+  spec between_centres = result + F64(@radius + other.radius)
+  spec squared = (@x - other.x) * (@x - other.x) + (@y - other.y) * (@y - other.y)
+  claim between_centres >= -1e-6
+    and (between_centres * between_centres - F64(squared)).abs() <= 1e-4
+
   F64(@squared_distance_to(other.x, other.y)).sqrt() - F64(@radius + other.radius)
 }
 

@@ -21,17 +21,56 @@ pub type Readings { area: Amount, outline: Amount, spacing: Amount?, band: Amoun
 // A hundredth of a square unit is 100 of the dots' own squares.
 const squares_per_hundredth = 100.0
 
+// Whether `amount` is π × `top` / `bottom`, to within 0.51: a half for rounding, and a little for
+// the floats. It's in whole numbers, with its own digits of π, to share nothing with the code.
+spec fn is_pi_times(amount: Int, top: Int, bottom: Int) -> Bool {
+  (1_000_000_000_000 * amount * bottom - 3_141_592_653_590 * top).abs() <= 510_000_000_000 * bottom
+}
+
+// Whether this is what the measure should read for these dots. Of spacing and band area, it only
+// says when there is a reading.
+pub spec fn is_reading(reading: Amount?, measure: Measure, dots: [Dot]) -> Bool {
+  radii = dots.sum(dot => Int(dot.radius))
+  squares = dots.sum(dot => dot.radius * dot.radius)
+  match measure {
+    :area => reading is some(area) and is_pi_times(area, squares, 100)
+    :outline => reading is some(outline) and is_pi_times(outline, 2 * radii, 1)
+    :spacing => (reading is none) == (dots.size < 2)
+    :band => reading is not none
+    :size if dots.size == 0 => reading is none
+    :size => reading is some(size) and is_pi_times(size, squares, 100 * dots.size)
+  }
+}
+
 // The dots mustn't overlap.
 pub fn Readings.of(dots: [Dot]) -> Readings {
-  area = pi * F64(dots.sum(dot => dot.radius * dot.radius)) / squares_per_hundredth
-  count = F64(dots.size)
-  Readings {
-    area: rounded(area),
-    outline: rounded(tau * F64(dots.sum(dot => Int(dot.radius)))),
-    spacing: if dots.size < 2 { none } else { rounded(nearest_gaps(dots).sum() / count) },
-    band: rounded(band.area(band.around(dots)) / squares_per_hundredth),
-    size: if dots.is_empty() { none } else { rounded(area / count) },
+  claim every measure: Measure { is_reading(result.get(measure), measure, dots) }
+  claim if result.get(:spacing) is some(spacing) {
+    (F64(spacing) - nearest_gaps(dots).sum() / F64(dots.size)).abs() <= 0.51
   }
+
+  squared_radii = dots.sum(dot => dot.radius * dot.radius)
+  Readings {
+    area: area_per(1, squared_radii),
+    outline: circumference(dots.sum(dot => Int(dot.radius))),
+    spacing: if dots.size < 2 { none } else { rounded(nearest_gaps(dots).sum() / F64(dots.size)) },
+    band: rounded(band.area(band.around(dots)) / squares_per_hundredth),
+    size: if dots.is_empty() { none } else { area_per(dots.size, squared_radii) },
+  }
+}
+
+// The area of circles whose squared radii have this sum, shared among `count`.
+fn area_per(count: Size, squared_radii: Int) -> Amount {
+  require count > 0
+  claim is_pi_times(result, squared_radii, 100 * count)
+
+  rounded(pi * F64(squared_radii) / squares_per_hundredth / F64(count))
+}
+
+fn circumference(radius: Int) -> Amount {
+  claim is_pi_times(result, 2 * radius, 1)
+
+  rounded(tau * F64(radius))
 }
 
 pub fn Readings.get(self, measure: Measure) -> Amount? {
@@ -44,12 +83,34 @@ pub fn Readings.get(self, measure: Measure) -> Amount? {
   }
 }
 
+// Whether `gap` is the least from one dot to any other among the first `count`. It's infinite if
+// there's no other.
+spec fn is_least_gap(gap: F64, dots: [Dot], from: Int, count: Int) -> Bool {
+  0 <= from < dots.size
+    and count <= dots.size
+    and (every to in 0..count { to == from or gap <= dots[from].gap_to(dots[to]) })
+    and (gap == F64.infinity()
+      or any to in 0..count { to != from and gap == dots[from].gap_to(dots[to]) })
+}
+
 // Returns the gap from each dot to its nearest neighbour.
 pub fn nearest_gaps(dots: [Dot]) -> List<F64> {
+  claim result.size == dots.size
+  claim every i in 0..dots.size { is_least_gap(result[i], dots, i, dots.size) }
+
   var gaps = List.filled(dots.size, F64.infinity())
   for i, dot in dots {
+    invariant every k in 0..i { is_least_gap(gaps[k], dots, k, i) }
+    invariant every k in i..dots.size { gaps[k] == F64.infinity() }
+
     for j in 0..i {
+      invariant every k in 0..j { is_least_gap(gaps[k], dots, k, i + 1) }
+      invariant every k in j..i { is_least_gap(gaps[k], dots, k, i) }
+      invariant is_least_gap(gaps[i], dots, i, j)
+      invariant every k in i + 1..dots.size { gaps[k] == F64.infinity() }
+
       gap = dot.gap_to(dots[j])
+      prove identical(gap, dots[j].gap_to(dot))
       gaps[i] = min(gaps[i], gap)
       gaps[j] = min(gaps[j], gap)
     }
@@ -59,6 +120,8 @@ pub fn nearest_gaps(dots: [Dot]) -> List<F64> {
 }
 
 fn rounded(value: F64) -> Amount {
+  claim -1.0 <= value <= 10_000_001.0 and (F64(result) - value).abs() <= 0.500001
+
   Amount.of(value.round().to_int() else panic("a measure is finite"))
     else panic("no panel has room for more")
 }

@@ -1,4 +1,4 @@
-import ./samples { generated_panel, panel_of }
+import ./samples { generated_panel, irregular_panel, panel_of }
 
 fn values(dots: [(Int, Int, Int)]) -> List<Size?> {
   panel = panel_of(dots)
@@ -21,6 +21,25 @@ test "three dots, worked out by hand" {
 test "the nearest neighbour is the nearest edge, and not the nearest centre" {
   dots = panel_of([(2000, 5000, 100), (1000, 5000, 100), (4500, 5000, 2000)]).dots
   expect nearest_gaps(dots) == [400.0, 800.0, 400.0]
+}
+
+// A slow, plain model of spacing.
+fn plain_spacing(dots: [Dot]) -> F64? {
+  gaps = dots.filter_map(a => {
+    others = dots.filter(b => b != a)
+    others.map(b => F64(a.x - b.x).hypot(F64(a.y - b.y)) - F64(a.radius + b.radius)).min()
+  })
+
+  if gaps.is_empty() { none } else { gaps.sum() / F64(gaps.size) }
+}
+
+test "a panel's spacing agrees with a plain model" (tries: u8, seed: u16) {
+  panel = irregular_panel(tries, seed)
+  if plain_spacing(panel.dots) is some(plain) {
+    expect panel.value(:spacing) is some(spacing) and F64(spacing).is_near(plain, 0.501)
+  } else {
+    expect panel.value(:spacing) is none
+  }
 }
 
 test "the order of the dots makes no difference" (seeds: [(u8, u8, u8)]) {

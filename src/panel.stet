@@ -1,7 +1,7 @@
 // One picture of dots. Every Panel comes from `Panel.of`, so its rule covers dots that were placed
 // by hand, adjusted or read from a file.
 import ./dot { Dot, panel_size }
-import ./measure { Amount, Measure, Readings }
+import ./measure { Amount, Measure, Readings, is_reading }
 
 // A Panel never changes, so its readings are taken once.
 pub type Panel { pub readonly dots: List<Dot>, readings: Readings }
@@ -10,6 +10,9 @@ pub type Panel { pub readonly dots: List<Dot>, readings: Readings }
   claim every i in 0..@dots.size {
     every j in 0..i { not touches(@dots[i], @dots[j]) }
   }
+  // The readings are those of these dots, and are never left over from others.
+  claim @readings == Readings.of(@dots)
+  claim every measure: Measure { is_reading(@readings.get(measure), measure, @dots) }
 
 spec fn is_inside(dot: Dot) -> Bool {
   dot.x - dot.radius > 0
@@ -49,7 +52,13 @@ pub fn Panel.of(take dots: List<Dot>) -> Panel {
 
 pub fn Panel.count(self) -> Size { @dots.size }
 
-pub fn Panel.value(self, measure: Measure) -> Amount? { @readings.get(measure) }
+// Every claim about a match, a lock or a flag is in terms of this.
+pub fn Panel.value(self, measure: Measure) -> Amount? {
+  claim result == Readings.of(@dots).get(measure)
+  claim is_reading(result, measure, @dots)
+
+  @readings.get(measure)
+}
 
 pub fn Panel.adding(self, dot: Dot) -> Panel { Panel.of(@dots + [dot]) }
 

@@ -1,4 +1,5 @@
 // Panels for the tests of other modules.
+import random
 import ./dot { Dot }
 import ./panel { Panel }
 
@@ -18,6 +19,19 @@ pub fn generated_panel(dots: [(u8, u8, u8)]) -> Panel {
   }
 
   built
+}
+
+// Makes a panel from this many tries at a dot of any size in any place, as adjusting can leave one.
+pub fn irregular_panel(tries: Size, seed: Int) -> Panel {
+  var rng = random.new(seed), dots = List<Dot>()
+  for _ in 0..tries {
+    (x, y) = (rng.between(0, 10_000), rng.between(0, 10_000))
+    largest = rng.between(50, 2000)
+    dot = Dot { x, y, radius: rng.between(50, largest) }
+    if dot.is_on_panel() and dots.all(other => dot.is_clear_of(other)) { dots.push(dot) }
+  }
+
+  Panel.of(dots) catch e { panic("{e.message}") }
 }
 
 // Makes a row of up to nine equal dots, 10 units apart.
