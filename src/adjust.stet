@@ -20,24 +20,36 @@ spec fn is_kept(before: Panel, after: Panel, measure: Measure) -> Bool {
   }
 }
 
-// The result's `status` says whether the match was reached. If the measure to match is the locked
-// one, it's the other panel that keeps its value.
+// The lock binds one adjustment, so its 0.1% can add up over many. A match can't be lost that way.
+// If the measure to match is the locked one, it's only the other panel that keeps its value.
+spec fn keeps_lock(before: Pair, after: Pair, measure: Measure, locked: Measure) -> Bool {
+  (if is_within_one_percent(before, locked) { is_within_one_percent(after, locked) })
+    and if locked != measure {
+      is_kept(before.left, after.left, locked) and is_kept(before.right, after.right, locked)
+    }
+}
+
+// All that's promised of one adjustment, which is claimed again of the key that asks for it.
+pub spec fn is_fair_adjustment(
+  before: Pair,
+  after: Pair,
+  side: Side,
+  measure: Measure,
+  locked: Measure?,
+) -> Bool {
+  after.left.dots.size == before.left.dots.size
+    and after.right.dots.size == before.right.dots.size
+    and (if side is :left { after.right == before.right } else { after.left == before.left })
+    and is_no_further_apart(before, after, measure)
+    and (if locked is some(kept) { keeps_lock(before, after, measure, kept) })
+    // So a miss is reported as not reached, and earlier requests aren't forgotten.
+    and after.asked.has(measure)
+    and every earlier in before.asked { after.asked.has(earlier) }
+}
+
+// The result's `status` says whether the match was reached.
 pub fn adjusted(pair: Pair, side: Side, measure: Measure, locked: Measure? = none) -> Pair {
-  claim result.left.dots.size == pair.left.dots.size
-  claim result.right.dots.size == pair.right.dots.size
-  claim if side is :left { result.right == pair.right } else { result.left == pair.left }
-  claim is_no_further_apart(pair, result, measure)
-  claim if locked is some(kept) and kept != measure {
-    is_kept(pair.left, result.left, kept) and is_kept(pair.right, result.right, kept)
-  }
-
-  // Matching a second measure never costs the first, if that's locked.
-  claim if locked is some(kept) and is_within_one_percent(pair, kept) {
-    is_within_one_percent(result, kept)
-  }
-
-  // So a miss is reported as not reached, and earlier requests aren't forgotten.
-  claim result.asked.has(measure) and every earlier in pair.asked { result.asked.has(earlier) }
+  claim is_fair_adjustment(pair, result, side, measure, locked)
 
   var asking = pair
   asking.asked.push_unique(measure)

@@ -1,9 +1,9 @@
 // The state of the editor, and what the researcher can do to it. There are no ports here.
 import random { Rng }
-import ./adjust { adjusted }
+import ./adjust { adjusted, is_fair_adjustment }
 import ./dot { Coordinate, Dot, dot_at, hundredths, min_radius, panel_size }
 import ./measure { Measure }
-import ./pair { Pair, Side }
+import ./pair { Pair, Side, is_within_one_percent }
 import ./panel { Misfit, Panel }
 import ./scatter { scattered_pair }
 
@@ -234,12 +234,39 @@ pub fn App.toggle_lock(edit self) {
   }
 }
 
+// The current pair has had a fair adjustment, under the lock, and no other pair has changed.
+pub spec fn adjusts_fairly(before: App, after: App) -> Bool {
+  after.current == before.current
+    and after.pairs.size == before.pairs.size
+    and is_fair_adjustment(
+      before.pairs[before.current],
+      after.pairs[before.current],
+      before.side,
+      before.target,
+      before.locked,
+    )
+    and every i in 0..before.pairs.size { i == before.current or after.pairs[i] == before.pairs[i] }
+}
+
+// The notice begins with the truth about the chosen measure, and a miss is a warning.
+pub spec fn tells_outcome(notice: Notice, pair: Pair, target: Measure) -> Bool {
+  if is_within_one_percent(pair, target) {
+    notice.text.starts_with("Matched {target.label}")
+  } else {
+    notice.text.starts_with("NOT REACHED: {target.label}") and notice.is_warning
+  }
+}
+
 // Adjusts the current panel until the chosen measure matches the other panel's.
 pub fn App.match_target(edit self) {
   claim @pairs.size == (old @pairs).size and every i in 0..@pairs.size {
     @pairs[i].left.count() == (old @pairs)[i].left.count()
       and @pairs[i].right.count() == (old @pairs)[i].right.count()
   }
+
+  claim adjusts_fairly(old self, self)
+  claim @locked == old @locked and @target == old @target
+  claim tells_outcome(@notice, @pair(), @target)
 
   before = copy @pair()
   @set_pair(adjusted(before, @side, @target, @locked))
@@ -249,7 +276,7 @@ pub fn App.match_target(edit self) {
 
 // Tells the researcher what an adjustment did, including any earlier match that it cost.
 fn outcome(before: Pair, after: Pair, target: Measure, locked: Measure?) -> Notice {
-  claim if after.status(target) != :matched { result.is_warning }
+  claim tells_outcome(result, after, target)
 
   lock = if locked is some(kept) and kept != target { " with {kept.label} locked" } else { "" }
   apart = if after.percent_apart(target) is some(percent) { " {percent} apart." } else { "" }

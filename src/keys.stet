@@ -1,7 +1,7 @@
 // What each key does on the main screen, apart from e, which main.stet takes since it writes files.
 import extra/term_ui as ui
 import extra/tui { Key }
-import ./app { App, Notice }
+import ./app { App, Notice, adjusts_fairly, tells_outcome }
 import ./measure { Measure }
 
 pub const help = """
@@ -26,6 +26,23 @@ pub const help = """
 
 // Returns false if the key means nothing.
 pub fn press(edit app: App, key: Key) -> Bool {
+  claim if key is :char('m') {
+    adjusts_fairly(old app, app) and tells_outcome(app.notice, app.pair(), old app.target)
+  }
+
+  // Only l changes the lock. It locks the chosen measure, or unlocks it.
+  claim if key is not :char('l') { app.locked == old app.locked }
+  claim if key is :char('l') {
+    if old app.locked == app.target { app.locked is none } else { app.locked == app.target }
+  }
+
+  // Only deleting and undoing can reach a pair that isn't on the screen.
+  claim if key is not :char('D' | 'u') {
+    app.pairs.size == (old app.pairs).size and every i in 0..app.pairs.size {
+      i == old app.current or app.pairs[i] == (old app.pairs)[i]
+    }
+  }
+
   app.notice = Notice {}
   match key {
     :left => app.move(-1, 0)

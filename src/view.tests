@@ -79,6 +79,16 @@ test "one measure is matched and locked, and then a second is matched" {
   expect table_words(screen, "left").starts_with("left locked 226.19")
 }
 
+test "a match changes one panel of one pair, and keeps the lock" {
+  pair = Pair { left: row_of(3, 300), right: row_of(6, 300) }
+  (app, screen) = after([pair, pair, pair], "]\t4l1m")
+  expect app.pairs == [pair, Pair { ..pair, right: app.pair().right, asked: [:area] }, pair]
+  expect table_words(screen, "apart").starts_with("apart matched")
+
+  // The band was 50 × 6, and a dot of radius 3 at its ends, which is 328.27.
+  expect app.pair().right.value(:band) is some(band) and 32_795 <= band <= 32_859
+}
+
 test "a match that isn't reached says so, and stays in the table" {
   expect after([], "5l1m").1.contains("NOT REACHED: total area with dot size locked. 100.1% apart.")
   expect table_words(after([], "5l1m{up}").1, "apart").starts_with("apart NOT REACHED")
