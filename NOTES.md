@@ -5,6 +5,8 @@
   "keep this one while you match another", or "match this one". Both work. The lock keeps its measure while
   another is matched. If the locked measure is itself the one to match, the other panel keeps its value and the
   current panel is brought to it.
+- **Should a lock remember the value at which it was set?** It doesn't. Each press of `m` may move the measure by
+  0.1% of what it then is, so many presses can move it further. README.md says exactly what holds.
 - **How close is a match?** The spec doesn't say. Here the higher value is at most 1% above the lower.
 - **Does a tiny difference "pick out" the larger number?** Here it does, since a missed flag costs more than a
   needless one. A measure that leans the same way in every pair is flagged even if some of those pairs are
@@ -18,7 +20,8 @@
 2. No two dots touch, and no dot is off its panel, whether I placed them, the program did or a file did.
 3. A match is only called a match if it is one. One that I asked for and didn't get is shown as not reached.
 4. A measure that picks out the larger number in every pair is flagged, whether by being higher or lower.
-5. Adjusting keeps the measure that I locked, and leaves the other panel alone.
+5. Adjusting keeps the measure that I locked, to 0.1% in each press, and never costs it a match. It leaves the other
+   panel and the other pairs alone.
 6. The exported coordinates are the dots that I saw, and the report beside them is about those dots.
 7. My work isn't lost without my being told, and a file that can't be read is never overwritten.
 

@@ -53,6 +53,15 @@ Two values **match** if the higher is at most 1% above the lower. A measure is *
 dots is higher in it in every pair, or lower in every pair. A pair such as 8 and 16 can't match on all five, so mix pairs that
 lean different ways until the `set` row has no flags.
 
+## What the lock holds
+
+- **The 0.1% is for each press of `m`, and can add up.** The lock doesn't remember the value at which you set it.
+  With band area locked, 100 presses have moved it by 0.13% in all, and the rule alone would allow about 10%.
+- **A locked measure that's matched stays matched,** however often you press `m`, on either panel. So match it first.
+  If you then adjust only one panel, it stays within 1% of the other's value, which doesn't move. If you adjust
+  both, the two can drift together.
+- Matching the locked measure itself moves it as far as that takes. Edits by hand and undo ignore the lock.
+
 ## What you can rely on
 
 **Proved,** for the values that the program measured:
@@ -65,7 +74,8 @@ lean different ways until the `set` row has no flags.
 
 **Checked each time,** with a proof that the check is right and that nothing gets around it:
 - No two dots touch and none is off its panel, whether they were placed, adjusted or read from a file.
-- While another measure is adjusted, a locked one moves by no more than 0.1%. If it was matched, it stays matched.
+- In **one press** of `m` for another measure, a locked one moves by no more than 0.1% of what it was just before
+  that press. If it was matched, it stays matched. See "What the lock holds" for more presses than one.
 
 **Only tested:**
 - The measures themselves, against hand-worked cases, and band area against a slow model too.

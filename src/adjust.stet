@@ -63,3 +63,18 @@ fn lock_on(pair: Pair, side: Side, measure: Measure) -> Lock? {
   value = try pair.panel(side).value(measure)
   Lock { measure, value, partner: pair.panel(side.other()).value(measure) }
 }
+
+// However many adjustments follow, of either panel, a locked measure that was matched stays
+// matched. `stages` has the pair before the first request, and after each.
+pub proof fn locked_match_lasts(stages: [Pair], requests: [(Side, Measure)], locked: Measure) {
+  require stages.size == requests.size + 1, is_within_one_percent(stages[0], locked)
+  require every i, (side, measure) in requests {
+    is_fair_adjustment(stages[i], stages[i + 1], side, measure, locked)
+  }
+
+  claim is_within_one_percent(stages[requests.size], locked)
+
+  if requests.size > 0 {
+    locked_match_lasts(stages[..requests.size], requests[..requests.size - 1], locked)
+  }
+}

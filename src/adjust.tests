@@ -92,6 +92,26 @@ test "a locked measure doesn't creep when a hopeless match is asked for again an
   expect pair.left == start.left
 }
 
+test "over 100 adjustments, a locked measure moves by 0.1% each at most, and little in all" {
+  set_time_limit(120s)
+  var pair = scattered(8, 16, 2), bands: List<Int> = [right_band(pair)]
+  for _ in 0..25 {
+    for measure in [Measure.area, :outline, :spacing, :size] {
+      pair = adjusted(pair, :right, measure, :band)
+      bands.push(right_band(pair))
+    }
+  }
+
+  for i in 1..bands.size {
+    expect (bands[i] - bands[i - 1]).abs() * 1000 <= bands[i - 1]
+  }
+
+  // This layout drifts by 0.13%, where the rule alone would allow about 10%.
+  expect (bands[100] - bands[0]).abs() * 500 <= bands[0]
+}
+
+fn right_band(pair: Pair) -> Int { pair.right.value(:band) else panic("every panel has one") }
+
 type FewDots = List<(u8, u8, u8)> where it.size <= 8
 
 test "odd panels keep their dots, and their lock" (

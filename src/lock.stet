@@ -16,7 +16,7 @@ pub fn Lock.holds_in(self, panel: Panel) -> Bool {
   (now - @value).abs() * 1000 <= @value
 }
 
-// Restoring aims well inside what's allowed, so that repeated adjustments don't add up to a drift.
+// Restoring aims well inside what's allowed, so that repeated adjustments drift only slowly.
 const close_enough = 0.0001
 
 const max_guesses = 8
