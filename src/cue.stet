@@ -28,7 +28,7 @@ spec fn finds_larger(pair: Pair, measure: Measure, looks_for: Lean) -> Bool {
   }
 }
 
-spec fn always_finds_larger(pairs: [Pair], measure: Measure, looks_for: Lean) -> Bool {
+pub spec fn always_finds_larger(pairs: [Pair], measure: Measure, looks_for: Lean) -> Bool {
   (any pair in pairs { can_compare(pair, measure) }) and every pair in pairs {
     if can_compare(pair, measure) { finds_larger(pair, measure, looks_for) }
   }

@@ -1,9 +1,9 @@
 // The two things that are exported: the dots' coordinates, and a report on the whole set.
 import csv
-import ./cue { Lean }
+import ./cue { Lean, always_finds_larger }
 import ./dot { hundredths }
 import ./measure { Measure, amount_text }
-import ./pair { Pair, Side }
+import ./pair { Pair, Side, is_within_one_percent }
 
 // A row for each dot, in units from the panel's top left corner.
 pub fn coordinates(pairs: [Pair]) -> Text {
@@ -21,60 +21,215 @@ pub fn coordinates(pairs: [Pair]) -> Text {
   writer.take_text()
 }
 
-// What's wrong with the set comes first, and then the numbers behind it.
-pub fn report(pairs: [Pair]) -> Text {
-  var sections: List<Text> = [
-    "Dot Display Balancer: report on {pairs.size.with_noun("pair", "pairs")}\n",
-    section("Measures that pick out the larger number in every pair", flags(pairs)),
-    section("Matches that were asked for and not reached", misses(pairs)),
-    section("The panel with more dots, against the one with fewer", tallies(pairs)),
-  ]
-  for index, pair in pairs {
-    title = "Pair {index + 1}: {pair.left.count()} left, {pair.right.count()} right"
-    sections.push(section(title, comparison(pair)))
-  }
-
-  sections.push(section("Definitions", definitions()))
-  sections.join("\n")
+spec fn is_flag_line(line: [u8], measure: Measure, lean: Lean) -> Bool {
+  line.starts_with("FLAG {measure.label}: {lean.name} with more dots")
 }
 
-fn section(title: Str, lines: [Text]) -> Text {
-  if lines.is_empty() { return "{title}\n  None.\n" }
-  "{title}\n{lines.map(line => "  {line}\n").join("")}"
+spec fn is_miss_line(line: [u8], index: Int, measure: Measure) -> Bool {
+  line.starts_with("NOT REACHED in pair {index + 1}: {measure.label}, ")
+}
+
+spec fn gives_away(pairs: [Pair], measure: Measure, lean: Lean) -> Bool {
+  lean is not :equal and always_finds_larger(pairs, measure, lean)
+}
+
+spec fn is_missed(pair: Pair, measure: Measure) -> Bool {
+  pair.asked.has(measure) and not is_within_one_percent(pair, measure)
+}
+
+spec fn has_every_flag(lines: [[u8]], pairs: [Pair]) -> Bool {
+  every measure: Measure {
+    every lean: Lean {
+      if gives_away(pairs, measure, lean) {
+        any line in lines { is_flag_line(line, measure, lean) }
+      }
+    }
+  }
+}
+
+spec fn has_every_miss(lines: [[u8]], pairs: [Pair]) -> Bool {
+  every index, pair in pairs {
+    every measure: Measure {
+      if is_missed(pair, measure) {
+        any line in lines { is_miss_line(line, index, measure) }
+      }
+    }
+  }
+}
+
+// The line raises no false alarm.
+spec fn is_truthful(line: [u8], pairs: [Pair]) -> Bool {
+  (if line.starts_with("FLAG") {
+    any measure: Measure {
+      any lean: Lean {
+        gives_away(pairs, measure, lean) and is_flag_line(line, measure, lean)
+      }
+    }
+  })
+    and if line.starts_with("NOT REACHED") {
+      any index in 0..pairs.size {
+        any measure: Measure {
+          is_missed(pairs[index], measure) and is_miss_line(line, index, measure)
+        }
+      }
+    }
+}
+
+// One line, which raises no alarm at all.
+spec fn is_neutral(line: [u8]) -> Bool {
+  not line.has('\n') and not line.starts_with("FLAG") and not line.starts_with("NOT REACHED")
+}
+
+spec fn unindented(line: [u8]) -> [u8] {
+  if line.starts_with("  ") { line[2..] } else { line }
+}
+
+// The lines of a text, without their indents.
+spec fn lines_in(text: [u8]) -> [[u8]] { text.parts('\n').map(line => unindented(line)) }
+
+pub fn report(pairs: [Pair]) -> Text {
+  // The text has a line for each flag and each miss in the whole set, and for no others.
+  claim has_every_flag(lines_in(result), pairs)
+  claim has_every_miss(lines_in(result), pairs)
+  claim every line in lines_in(result) { is_truthful(line, pairs) }
+
+  lines = report_lines(pairs)
+  proof lines_split_again(lines)
+  lines.join("\n")
+}
+
+proof fn lines_split_again(lines: [Text]) {
+  require lines.size > 0, every line in lines { not line.has('\n') }
+  claim lines.join("\n").parts('\n') == lines
+
+  if lines.size > 1 {
+    lines_split_again(lines[..lines.size - 1])
+    parts_join(lines[..lines.size - 1].join("\n"), '\n', lines[lines.size - 1])
+  }
+}
+
+// What's wrong with the set comes first, and then the numbers behind it.
+fn report_lines(pairs: [Pair]) -> List<Text> {
+  claim result.size > 0
+  claim has_every_flag(result.map(line => unindented(line)), pairs)
+  claim has_every_miss(result.map(line => unindented(line)), pairs)
+  claim every line in result { not line.has('\n') and is_truthful(unindented(line), pairs) }
+
+  title = "Dot Display Balancer: report on {pairs.size.with_noun("pair", "pairs")}"
+  (flagged, missed) = (flags(pairs), misses(pairs))
+  lines = [title, ""]
+    + section("Measures that pick out the larger number in every pair", flagged)
+    + section("Matches that were asked for and not reached", missed)
+    + figures(pairs)
+
+  spec shown = lines.map(line => unindented(line))
+  prove every entry in flagged {
+    any line in lines { unindented(line) == entry }
+  }
+
+  prove every entry in missed {
+    any line in lines { unindented(line) == entry }
+  }
+
+  prove every entry in flagged { shown.has(entry) }
+  prove every entry in missed { shown.has(entry) }
+  proof alarms_carry_over(flagged, missed, shown, pairs)
+  lines
+}
+
+proof fn alarms_carry_over(flagged: [[u8]], missed: [[u8]], lines: [[u8]], pairs: [Pair]) {
+  require has_every_flag(flagged, pairs), every line in flagged { lines.has(line) }
+  require has_every_miss(missed, pairs), every line in missed { lines.has(line) }
+  claim has_every_flag(lines, pairs) and has_every_miss(lines, pairs)
+}
+
+fn figures(pairs: [Pair]) -> List<Text> {
+  claim every line in result { not line.has('\n') and is_neutral(unindented(line)) }
+
+  var lines = section("The panel with more dots, against the one with fewer", tallies(pairs))
+  for index, pair in pairs {
+    title = "Pair {index + 1}: {pair.left.count()} left, {pair.right.count()} right"
+    lines += section(title, comparison(pair))
+  }
+
+  lines + section("Definitions", definitions())
+}
+
+// The title, the indented entries and a blank line.
+fn section(title: Str, entries: [Text]) -> List<Text> {
+  proved require is_neutral(title), not title.starts_with(" ")
+  proved require every entry in entries { not entry.has('\n') }
+  claim every entry in entries {
+    any line in result { unindented(line) == entry }
+  }
+
+  claim every line in result {
+    not line.has('\n')
+      and (is_neutral(unindented(line)) or any entry in entries { unindented(line) == entry })
+  }
+
+  if entries.is_empty() { return [title, "  None.", ""] }
+  ["{title}"] + entries.map(entry => "  {entry}") + [""]
 }
 
 fn flags(pairs: [Pair]) -> List<Text> {
+  claim has_every_flag(result, pairs)
+  claim every line in result { not line.has('\n') and is_truthful(line, pairs) }
+
   if pairs.all(pair => pair.larger_side() is none) {
     return ["Nothing could be checked, since no pair has a larger number."]
   }
 
-  Measure.all.filter_map(measure => {
-    lean = try cue.flag(pairs, measure)
-    compared = pairs.filter(pair => cue.lean(pair, measure) is not none)
-    matched = compared.count(pair => pair.status(measure) == :matched)
-    caveat = if matched > 0 { " ({matched} within 1%)" } else { "" }
-    "FLAG {measure.label}: {lean.name} with more dots in {compared.size} of {compared.size}{caveat}"
-  })
+  Measure.all.filter_map(measure => flag_line(pairs, measure))
+}
+
+fn flag_line(pairs: [Pair], measure: Measure) -> Text? {
+  claim every lean: Lean {
+    if gives_away(pairs, measure, lean) {
+      result is some(line) and is_flag_line(line, measure, lean)
+    }
+  }
+
+  claim if result is some(line) { not line.has('\n') and is_truthful(line, pairs) }
+
+  lean = try cue.flag(pairs, measure)
+  compared = pairs.filter(pair => cue.lean(pair, measure) is not none)
+  matched = compared.count(pair => pair.status(measure) == :matched)
+  caveat = if matched > 0 { " ({matched} within 1%)" } else { "" }
+  "FLAG {measure.label}: {lean.name} with more dots in {compared.size} of {compared.size}{caveat}"
 }
 
 fn misses(pairs: [Pair]) -> List<Text> {
+  claim has_every_miss(result, pairs)
+  claim every line in result { not line.has('\n') and is_truthful(line, pairs) }
+
   var lines = List<Text>()
   for index, pair in pairs {
-    for measure in Measure.all.filter(measure => pair.status(measure) == :not_reached) {
-      apart = if pair.percent_apart(measure) is some(percent) {
-        "{percent} apart"
-      } else {
-        "too few dots"
-      }
-
-      lines.push("NOT REACHED in pair {index + 1}: {measure.label}, {apart}")
+    for measure in Measure.all {
+      if pair.status(measure) == :not_reached { lines.push(miss_line(index, pair, measure)) }
     }
   }
 
   lines
 }
 
+fn miss_line(index: Size, pair: Pair, measure: Measure) -> Text {
+  claim is_miss_line(result, index, measure)
+    and not result.has('\n')
+    and not result.starts_with("FLAG")
+
+  apart = if pair.percent_apart(measure) is some(percent) {
+    "{percent} apart"
+  } else {
+    "too few dots"
+  }
+
+  "NOT REACHED in pair {index + 1}: {measure.label}, {apart}"
+}
+
 fn tallies(pairs: [Pair]) -> List<Text> {
+  claim every line in result { is_neutral(line) }
+
   var lines: List<Text> = [row("", ["higher", "lower", "equal", "can't say"])]
   leans: List<Lean?> = [:higher, :lower, :equal, none]
   for measure in Measure.all {
@@ -88,18 +243,29 @@ fn tallies(pairs: [Pair]) -> List<Text> {
 }
 
 fn comparison(pair: Pair) -> List<Text> {
-  [row("", ["left", "right", "apart"])] + Measure.all.map(measure => {
-    (left, right) = (amount_text(pair.left.value(measure)), amount_text(pair.right.value(measure)))
-    numbers = row(measure.label, [left, right, pair.percent_apart(measure) else "-"])
-    "{numbers}  {pair.status(measure).label}"
-  })
+  claim every line in result { is_neutral(line) }
+
+  [row("", ["left", "right", "apart"])] + Measure.all.map(measure => comparison_row(pair, measure))
+}
+
+fn comparison_row(pair: Pair, measure: Measure) -> Text {
+  claim is_neutral(result)
+
+  (left, right) = (amount_text(pair.left.value(measure)), amount_text(pair.right.value(measure)))
+  numbers = row(measure.label, [left, right, pair.percent_apart(measure) else "-"])
+  "{numbers}  {pair.status(measure).label}"
 }
 
 fn row(title: Str, cells: [Text]) -> Text {
+  proved require is_neutral(title.pad_end(13)), every cell in cells { not cell.has('\n') }
+  claim is_neutral(result) and result.starts_with(title.pad_end(13))
+
   title.pad_end(13) + cells.map(cell => " {cell.pad_start(10)}").join("")
 }
 
 fn definitions() -> List<Text> {
+  claim every line in result { is_neutral(line) }
+
   Measure.all.map(measure => "{measure.label.pad_end(14)} {measure.meaning}") + [
     "A panel is 100 units square. Values match if they're at most 1% apart.",
     "A pair can't say if its numbers are equal, or a panel has too few dots",

@@ -69,3 +69,62 @@ test "a set with nothing to compare isn't given a clean bill" {
   expect report([Pair { left: row_of(3, 400), right: row_of(3, 100) }])
     .contains("Nothing could be checked")
 }
+
+fn flag_lines(pairs: [Pair]) -> List<Text> {
+  report(pairs).lines().filter(line => line.contains("FLAG")).map(line => "{line.trim()}")
+}
+
+test "a measure that leans lower is flagged, until even the last of many pairs clears it" {
+  pairs = List.filled(11, Pair { left: row_of(2, 400), right: row_of(4, 100) })
+  expect flag_lines(pairs).has("FLAG total area: lower with more dots in 11 of 11")
+
+  other_way = Pair { left: row_of(2, 300), right: row_of(4, 300) }
+  expect flag_lines(pairs + [other_way]) == []
+}
+
+type Count = Int where 0 <= it <= 4
+type RowSize = small | nearly_small | large
+type Rows = List<(Count, RowSize, Count, RowSize)> where it.size <= 6
+
+table radius_of(size: RowSize) -> Int {
+  :small        => 200
+  :nearly_small => 201
+  :large        => 400
+}
+
+test "the flags and the tallies agree with a plain count" (rows: Rows) {
+  pairs = rows.map(((left, left_size, right, right_size)) => Pair {
+    left: row_of(left, radius_of(left_size)),
+    right: row_of(right, radius_of(right_size)),
+  })
+
+  lines = report(pairs).lines().map(line => line.words().list().join(" "))
+  var expected = List<Text>()
+  for measure in Measure.all {
+    var higher = 0, lower = 0, equal = 0, close = 0
+    for pair in pairs {
+      (some(left), some(right)) =
+        (pair.left.value(measure), pair.right.value(measure)) else continue
+      extra_dots = pair.left.dots.size - pair.right.dots.size
+      if extra_dots == 0 { continue }
+      if left == right {
+        equal += 1
+      } else if (left > right) == (extra_dots > 0) {
+        higher += 1
+      } else {
+        lower += 1
+      }
+
+      if 100 * max(left, right) <= 101 * min(left, right) { close += 1 }
+    }
+
+    compared = higher + lower + equal
+    expect lines.has("{measure.label} {higher} {lower} {equal} {pairs.size - compared}")
+    if compared == 0 or max(higher, lower) < compared { continue }
+    way = if higher > 0 { "higher" } else { "lower" }
+    caveat = if close > 0 { " ({close} within 1%)" } else { "" }
+    expected.push("FLAG {measure.label}: {way} with more dots in {compared} of {compared}{caveat}")
+  }
+
+  expect flag_lines(pairs) == expected
+}
