@@ -12,7 +12,7 @@ pub fn lean(pair: Pair, measure: Measure) -> Lean? {
   if more > fewer { :higher } else if more < fewer { :lower } else { :equal }
 }
 
-spec fn can_compare(pair: Pair, measure: Measure) -> Bool {
+pub spec fn can_compare(pair: Pair, measure: Measure) -> Bool {
   pair.left.dots.size != pair.right.dots.size
     and pair.left.value(measure) is not none
     and pair.right.value(measure) is not none

@@ -80,6 +80,18 @@ spec fn is_neutral(line: [u8]) -> Bool {
   not line.has('\n') and not line.starts_with("FLAG") and not line.starts_with("NOT REACHED")
 }
 
+// The row of a pair's table for this measure, which only says "matched" of a match.
+spec fn is_status_row(line: [u8], pair: Pair, measure: Measure) -> Bool {
+  line.starts_with(measure.label)
+    and if is_within_one_percent(pair, measure) {
+      line.ends_with("  matched")
+    } else if pair.asked.has(measure) {
+      line.ends_with("  NOT REACHED")
+    } else {
+      line.ends_with("  not matched")
+    }
+}
+
 spec fn unindented(line: [u8]) -> [u8] {
   if line.starts_with("  ") { line[2..] } else { line }
 }
@@ -243,13 +255,15 @@ fn tallies(pairs: [Pair]) -> List<Text> {
 }
 
 fn comparison(pair: Pair) -> List<Text> {
+  claim result.size == 1 + Measure.all.size
+    and every measure: Measure { is_status_row(result[1 + Int(measure)], pair, measure) }
   claim every line in result { is_neutral(line) }
 
   [row("", ["left", "right", "apart"])] + Measure.all.map(measure => comparison_row(pair, measure))
 }
 
 fn comparison_row(pair: Pair, measure: Measure) -> Text {
-  claim is_neutral(result)
+  claim is_neutral(result) and is_status_row(result, pair, measure)
 
   (left, right) = (amount_text(pair.left.value(measure)), amount_text(pair.right.value(measure)))
   numbers = row(measure.label, [left, right, pair.percent_apart(measure) else "-"])

@@ -2,11 +2,11 @@
 import extra/term_ui as ui
 import extra/tui { Style }
 import ./app { App, Notice }
-import ./cue
+import ./cue { always_finds_larger, can_compare }
 import ./dot { hundredths }
 import ./keys
 import ./measure { Measure, amount_text }
-import ./pair { Pair, Side }
+import ./pair { Pair, Side, is_within_one_percent }
 import ./picture
 import ./report { report }
 
@@ -101,17 +101,34 @@ fn measures(app: App) {
     })
   }
 
-  table_row("apart", measure => match pair.status(measure) {
+  table_row("apart", measure => status_cell(pair, measure))
+  table_row("set", measure => flag_cell(app.pairs, measure))
+}
+
+fn status_cell(pair: Pair, measure: Measure) -> (Text, Style) {
+  claim result.0.starts_with("matched") == is_within_one_percent(pair, measure)
+  claim (result.0 == "NOT REACHED")
+    == (pair.asked.has(measure) and not is_within_one_percent(pair, measure))
+
+  match pair.status(measure) {
     :matched => ("matched {pair.percent_apart(measure) else "-"}", good)
     :not_reached => ("NOT REACHED", warning)
     :unmatched => (pair.percent_apart(measure) else "-", Style {})
-  })
-
-  table_row("set", measure => flag_cell(app.pairs, measure))
+  }
 }
 
 // A measure that's matched in every pair can still lean one way, which is a milder fault.
 fn flag_cell(pairs: [Pair], measure: Measure) -> (Text, Style) {
+  claim result.0.starts_with("FLAG")
+    == (always_finds_larger(pairs, measure, :higher) or always_finds_larger(pairs, measure, :lower))
+
+  // A flag is never played down while some pair is visibly apart.
+  claim if result.0 == "FLAG: slight" {
+    every pair in pairs {
+      if can_compare(pair, measure) { is_within_one_percent(pair, measure) }
+    }
+  }
+
   lean = cue.flag(pairs, measure) else return ("no flag", muted)
   is_slight = pairs.all(pair => cue.lean(pair, measure) is none or pair.status(measure) == :matched)
   if is_slight { ("FLAG: slight", caution) } else { ("FLAG: {lean.name}", warning) }

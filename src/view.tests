@@ -138,6 +138,15 @@ test "the flags are for the whole set, and follow each edit" {
   expect table_words(after(pairs, "]>").1, "set").starts_with("set no flag FLAG: higher")
 }
 
+test "any one of many pairs clears a flag, on the screen and in its report" {
+  var pairs = List.filled(5, Pair { left: row_of(2, 400), right: row_of(4, 100) })
+  expect table_words(after(pairs, "").1, "set").starts_with("set FLAG: lower")
+  expect after(pairs, "r").1.contains("FLAG total area: lower with more dots in 5 of 5")
+
+  pairs[each(0..5)] = Pair { left: row_of(2, 300), right: row_of(4, 300) }
+  expect not after(pairs, each("", "r")).1.contains("FLAG")
+}
+
 test "carrying a dot is one step of undo" {
   expect from_blank(" \r{up.repeat(5)}u").0.pair().left == panel_of([(5000, 5000, 300)])
   expect from_blank(" \r{up}+{up}{up}u").0.pair().left == panel_of([(5000, 4750, 325)])
