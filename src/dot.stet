@@ -53,7 +53,14 @@ fn Dot.squared_distance_to(self, x: Coordinate, y: Coordinate) -> Int {
   (@x - x) * (@x - x) + (@y - y) * (@y - y)
 }
 
+// The whole units, a point, the tenths and the hundredths.
+pub spec fn in_units(amount: Int) -> [u8] { "{amount / 100}.{amount / 10 % 10}{amount % 10}" }
+
 // Writes 1234 as 12.34.
-pub fn hundredths(amount: Size) -> Text { "{amount / 100}.{(amount % 100).zero_pad(2)}" }
+pub fn hundredths(amount: Size) -> Text {
+  claim result == in_units(amount)
+
+  "{amount / 100}.{(amount % 100).zero_pad(2)}"
+}
 
 expect hundredths(1205) == "12.05" and hundredths(7) == "0.07"

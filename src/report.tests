@@ -1,3 +1,4 @@
+import csv
 import ./samples { generated_panel, panel_of, row_of }
 
 test "the coordinates have a row for each dot" {
