@@ -18,6 +18,10 @@ data Options { folder: cli.File }
 
 Options is cli.Cli { folder as "FOLDER" }
 
+// The set is never saved unless the folder has been locked, and what it held has been read.
+claim before folder.save(_, _) { io.lock returned _ and folder.load returned _ }
+claim never uses files except [files.read, io.make_folders, io.lock, folder.save, folder.export]
+
 // How long the program has to finish after a signal such as SIGTERM.
 const time_to_stop = 5s
 
@@ -31,6 +35,11 @@ type Failure { message: LogLine }
 fn Work.is_saved(self) -> Bool { @on_disk is some(pairs) and pairs.value == @app.pairs }
 
 fn Work.save(edit self, path: Path) {
+  // Work only counts as saved once these very pairs have been written.
+  claim @app.pairs == old @app.pairs and @is_saved() == succeeds
+  claim before folder.save(to, pairs) { to == path and pairs == old @app.pairs }
+  claim if succeeds { (old self).is_saved() or folder.save returned _ }
+
   if @is_saved() { return }
   @on_disk = none
   folder.save(path, @app.pairs)
@@ -45,6 +54,10 @@ fn Work.autosave(edit self, path: Path) {
 }
 
 fn export(edit app: App, path: Path) {
+  // It's the whole set that's exported, and a failure is always a warning.
+  claim before folder.export(to, pairs) { to == path and pairs == old app.pairs }
+  claim app.notice.is_warning or folder.export returned _
+
   folder.export(path, app.pairs) catch e { return app.warn("NOT EXPORTED: {e}") }
   app.say("Exported coordinates.csv and report.txt to {path.display()}.")
 }
@@ -81,6 +94,9 @@ fn run_on_screen(edit work: Work, path: Path) -> ui.Ending {
 }
 
 fn run(path: Path) -> ui.Ending {
+  // Once the screen closes, the work is saved, or else printed.
+  claim after run_on_screen(_, _) returned _ { Work.save returned _ or Console.print called }
+
   io.make_folders(path) catch e { fail Failure { message: "can't make the folder: {e}" } }
 
   // Two copies would save over each other's work.

@@ -78,6 +78,17 @@ test "a file that can't be read is left alone" {
   expect Log.lines.any(line => line.contains("can't read set.json"))
 }
 
+test "a file that may not be read isn't taken for a missing one" {
+  run_as_written()
+  io.make_folders("study")
+  folder.save("study", [Pair.empty()])
+  Fs.denied = ["study/set.json"]
+  Stdin.after(1s, "q")
+  expect main() == 1 and Log.lines.any(line => line.contains("can't read set.json"))
+  Fs.denied = []
+  expect saved_counts() == [(0, 0)]
+}
+
 test "e exports the set as it is on the screen" {
   run_as_written()
   Stdin.after(1s, "e\tm")
