@@ -1,6 +1,7 @@
 // These tests run the real main on a fake terminal. Time is simulated, so waiting takes no time.
 import sockets { FakeSignals }
 import system { FakeDisk, FakeEnv, FakeLog, FakeStdin, FakeStdout }
+import tasks
 import unix { FakeTerminal }
 import ./report { coordinates, report }
 
@@ -57,6 +58,46 @@ test "a set is saved however the program ends, and opened again" {
 
   Stdin.after(1s, ".xq")
   expect main() == 0 and saved_counts() == [(7, 16), (2, 3)]
+}
+
+// Runs the program for 10 s, while `meanwhile` looks at its folder.
+fn while_it_runs<E>(meanwhile: concurrent fn() fails E) {
+  run_as_written()
+  Stdin.after(10s, "q")
+  (exit_code, _) = tasks.all(() => main(), () => meanwhile())
+  expect exit_code == 0
+}
+
+test "each edit is on the disk within a second, even one that's undone" {
+  Stdin.after(1s, ".x")
+  Stdin.after(3s, "u")
+  while_it_runs(() => {
+    _ = tasks.sleep(2s)
+    expect saved_counts() == [(7, 16)]
+    _ = tasks.sleep(2s)
+    expect saved_counts() == [(8, 16)]
+  })
+}
+
+test "a stream of edits doesn't put the save off" {
+  Stdin.after(1s, "D f")
+  for step in 1..=50 { Stdin.after(1s + 100ms * step, "+") }
+  while_it_runs(() => {
+    _ = tasks.sleep(3s)
+    expect saved_counts() == [(1, 0)]
+  })
+}
+
+test "a save that failed is tried again, with no key pressed" {
+  io.make_folders("study")
+  Fs.free_bytes = 0
+  while_it_runs(() => {
+    _ = tasks.sleep(2s)
+    expect saved_counts() == [] and Stdout.out.contains("NOT SAVED")
+    Fs.free_bytes = 1_000_000
+    _ = tasks.sleep(1s)
+    expect saved_counts() == [(8, 16)]
+  })
 }
 
 test "work that can't be saved is said to be, and printed at the end" {

@@ -10,6 +10,8 @@ pub type Panel { pub readonly dots: List<Dot>, readings: Readings }
   claim every i in 0..@dots.size {
     every j in 0..i { not touches(@dots[i], @dots[j]) }
   }
+  // They keep their clearance too, so a panel that's saved is never refused when it's read.
+  claim has_room(@dots)
   // The readings are those of these dots, and are never left over from others.
   claim @readings == Readings.of(@dots)
   claim every measure: Measure { is_reading(@readings.get(measure), measure, @dots) }
@@ -26,6 +28,12 @@ spec fn touches(a: Dot, b: Dot) -> Bool {
     <= (a.radius + b.radius) * (a.radius + b.radius)
 }
 
+pub spec fn has_room(dots: [Dot]) -> Bool {
+  every i in 0..dots.size {
+    dots[i].is_on_panel() and every j in 0..i { dots[i].is_clear_of(dots[j]) }
+  }
+}
+
 pub table Misfit | message: Str {
   off_panel      | "a dot would be off the panel"
   touching       | "two dots would touch"
@@ -37,9 +45,7 @@ pub fn Panel.of(take dots: List<Dot>) -> Panel {
   claim if succeeds { result.dots == old dots }
 
   // Dots that have room are never refused.
-  claim succeeds == every i in 0..(old dots).size {
-    (old dots)[i].is_on_panel() and every j in 0..i { (old dots)[i].is_clear_of((old dots)[j]) }
-  }
+  claim succeeds == has_room(old dots)
 
   if not dots.all(dot => dot.is_on_panel()) { fail Misfit.off_panel }
   for i, dot in dots {
