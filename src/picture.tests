@@ -1,4 +1,4 @@
-import ./samples { generated_panel, panel_of }
+import ./samples { generated_panel, irregular_panel, panel_of }
 
 fn drawn(panel: Panel, rows: Int, cursor: (Coordinate, Coordinate)? = none) -> List<Text> {
   var frame = Frame.new((2 * rows, rows))
@@ -23,4 +23,31 @@ test "any panel can be drawn at any size" (
   y: Coordinate,
 ) {
   expect drawn(generated_panel(seeds), rows % 20, (x, y)).size <= rows % 20
+}
+
+// Reads a pixel back. Braille numbers its dots down the left three, down the right three, and then
+// across the bottom.
+fn is_lit(lines: [Text], column: Size, row: Size) -> Bool {
+  character = lines.get(row / 4)?.char_list().get(column / 2) else return false
+  bit = if row % 4 == 3 { 6 + column % 2 } else { row % 4 + 3 * (column % 2) }
+  character != ' ' and (((Int(character) - 0x2800) >> bit) & 1) == 1
+}
+
+test "all of every dot shows where it is, wherever the cursor is" (
+  tries: u8,
+  seed: u16,
+  x: Coordinate,
+  y: Coordinate,
+) {
+  panel = irregular_panel(tries, seed)
+  lines = drawn(panel, 10, (x, y))
+  for row in 0..40 {
+    for column in 0..40 {
+      if panel.dots.any(dot => dot.covers(125 + 250 * column, 125 + 250 * row)) {
+        expect is_lit(lines, column, row)
+      }
+    }
+  }
+
+  expect panel.dots.all(dot => is_lit(lines, dot.x / 250, dot.y / 250))
 }

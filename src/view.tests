@@ -3,6 +3,7 @@ import ./pair { Pair }
 import ./samples { panel_of, row_of }
 
 const up = "\x1b[A"
+const down = "\x1b[B"
 const right = "\x1b[C"
 const left = "\x1b[D"
 
@@ -49,6 +50,30 @@ test "all the dots shrink together, or none does" {
   (app, screen) = after([pair], "<<<")
   expect app.pair().left == panel_of([(1000, 1000, 50), (3000, 1000, 250)])
   expect screen.contains("can't be under 0.50")
+}
+
+test "the smallest dot can't be shrunk, or carried over the edge" {
+  pair = Pair { ..Pair.empty(), left: panel_of([(5000, 9900, 50)]) }
+  (typed, refusal) = each((".f-", "can't be under 0.50"), (".\r{down}", "off the panel"))
+  (app, screen) = after([pair], typed)
+  expect app.pairs == [pair] and screen.contains(refusal)
+}
+
+// Whether this half of the screen has a character that's all dot.
+fn has_solid_ink(screen: Str, side: Side) -> Bool {
+  screen.lines().any(line => {
+    characters = line.char_list()
+    first = characters.find('⣿') else return false
+    last = characters.find_last_where(character => character == '⣿') else first
+    if side is :left { first < 40 } else { last >= 40 }
+  })
+}
+
+test "each side of the screen draws its own panel, of the current pair" {
+  side = each(Side.all)
+  pair = Pair.empty().with_panel(side, panel_of([(5000, 5000, 3000)]))
+  (_, screen) = after([Pair.empty(), pair], each("]", "]\t"))
+  expect has_solid_ink(screen, side) and not has_solid_ink(screen, side.other())
 }
 
 test "a key that needs a dot says so" {
@@ -189,6 +214,15 @@ test "whatever is typed, undo leads back to the start" (choices: Choices) {
   start = [Pair { left: row_of(2, 300), right: row_of(3, 200) }]
   typed = choices.map(choice => editing_keys[choice % editing_keys.size]).join("")
   expect after(start, typed + "u".repeat(choices.size)).0.pairs == start
+}
+
+test "whatever came before, u takes back just the last edit" (choices: Choices, last: u8) {
+  start = [Pair { left: row_of(2, 300), right: row_of(3, 200) }]
+  typed = choices.map(choice => editing_keys[choice % editing_keys.size]).join("")
+  edits = [" ", ".x", ".+", ">", "m", "D", "n2 3\r", ".\r{up}{up}"]
+  edited = typed + edits[last % edits.size]
+  before = after(start, typed).0.pairs
+  if after(start, edited).0.pairs != before { expect after(start, edited + "u").0.pairs == before }
 }
 
 test "the report can be read to its end, and closed" {
