@@ -53,6 +53,17 @@ fn Work.autosave(edit self, path: Path) {
   }
 }
 
+// The last save. If it fails, the whole set is printed, so that it can still be kept.
+fn Work.save_or_print(edit self, path: Path) {
+  claim if succeeds { @is_saved() } else { Console.print called }
+  claim before Console.print(text) { text == saved.encode(old @app.pairs) }
+
+  @save(path) catch e {
+    Console.print(saved.encode(@app.pairs))
+    fail Failure { message: "can't save, so keep the text above as set.json: {e}" }
+  }
+}
+
 fn export(edit app: App, path: Path) {
   // It's the whole set that's exported, and a failure is always a warning.
   claim before folder.export(to, pairs) { to == path and pairs == old app.pairs }
@@ -95,7 +106,7 @@ fn run_on_screen(edit work: Work, path: Path) -> ui.Ending {
 
 fn run(path: Path) -> ui.Ending {
   // Once the screen closes, the work is saved, or else printed.
-  claim after run_on_screen(_, _) returned _ { Work.save returned _ or Console.print called }
+  claim after run_on_screen(_, _) returned _ { Work.save_or_print called }
 
   io.make_folders(path) catch e { fail Failure { message: "can't make the folder: {e}" } }
 
@@ -110,11 +121,7 @@ fn run(path: Path) -> ui.Ending {
 
   var work = open(path)
   ending = run_on_screen(edit work, path)
-  work.save(path) catch e {
-    Console.print(saved.encode(work.app.pairs))
-    fail Failure { message: "can't save, so keep the text above as set.json: {e}" }
-  }
-
+  work.save_or_print(path)
   ending
 }
 

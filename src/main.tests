@@ -157,3 +157,10 @@ test "a second copy is kept out of the folder" {
   expect main() == 1 and Log.lines.any(line => line.contains("open in another window"))
   expect not io.exists("study/set.json")
 }
+
+test "the folder stays locked for as long as the program runs" {
+  while_it_runs(() => {
+    _ = tasks.sleep(5s)
+    expect main() == 1 and Log.lines.any(line => line.contains("open in another window"))
+  })
+}

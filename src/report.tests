@@ -93,13 +93,36 @@ table radius_of(size: RowSize) -> Int {
   :large        => 400
 }
 
-test "the flags and the tallies agree with a plain count" (rows: Rows) {
-  pairs = rows.map(((left, left_size, right, right_size)) => Pair {
+fn set_of(rows: Rows, asked: [Measure]) -> List<Pair> {
+  rows.map(((left, left_size, right, right_size)) => Pair {
     left: row_of(left, radius_of(left_size)),
     right: row_of(right, radius_of(right_size)),
+    asked,
   })
+}
 
-  lines = report(pairs).lines().map(line => line.words().list().join(" "))
+fn single_spaced(text: Str) -> List<Text> {
+  text.lines().map(line => line.words().list().join(" "))
+}
+
+test "each pair's table has its own values and statuses" (rows: Rows, asked: [Measure]) {
+  pairs = set_of(rows, asked)
+  lines = single_spaced(report(pairs))
+  for index, pair in pairs {
+    title = "Pair {index + 1}: {pair.left.dots.size} left, {pair.right.dots.size} right"
+    at = lines.find(title) else panic("the report lacks {title}")
+    for measure in Measure.all {
+      (left, right) =
+        (amount_text(pair.left.value(measure)), amount_text(pair.right.value(measure)))
+      (apart, status) = (pair.percent_apart(measure) else "-", pair.status(measure).label)
+      expect lines[at + 2 + Int(measure)] == "{measure.label} {left} {right} {apart} {status}"
+    }
+  }
+}
+
+test "the flags and the tallies agree with a plain count" (rows: Rows) {
+  pairs = set_of(rows, [])
+  lines = single_spaced(report(pairs))
   var expected = List<Text>()
   for measure in Measure.all {
     var higher = 0, lower = 0, equal = 0, close = 0
