@@ -100,6 +100,7 @@ pub fn nearest_gaps(dots: [Dot]) -> List<F64> {
 
   var gaps = List.filled(dots.size, F64.infinity())
   for i, dot in dots {
+    // Each dot so far has its least gap to the others so far.
     invariant every k in 0..i { is_least_gap(gaps[k], dots, k, i) }
     invariant every k in i..dots.size { gaps[k] == F64.infinity() }
 
@@ -107,7 +108,6 @@ pub fn nearest_gaps(dots: [Dot]) -> List<F64> {
       invariant every k in 0..j { is_least_gap(gaps[k], dots, k, i + 1) }
       invariant every k in j..i { is_least_gap(gaps[k], dots, k, i) }
       invariant is_least_gap(gaps[i], dots, i, j)
-      invariant every k in i + 1..dots.size { gaps[k] == F64.infinity() }
 
       gap = dot.gap_to(dots[j])
       prove identical(gap, dots[j].gap_to(dot))

@@ -147,10 +147,7 @@ proof fn lines_split_again(lines: [Text]) {
   require lines.size > 0, every line in lines { not line.has('\n') }
   claim lines.join("\n").parts('\n') == lines
 
-  if lines.size > 1 {
-    lines_split_again(lines[..lines.size - 1])
-    parts_join(lines[..lines.size - 1].join("\n"), '\n', lines[lines.size - 1])
-  }
+  if lines.size > 1 { lines_split_again(lines[..lines.size - 1]) }
 }
 
 // What's wrong with the set comes first, and then the numbers behind it.
@@ -172,12 +169,6 @@ fn report_lines(pairs: [Pair]) -> List<Text> {
     any line in lines { unindented(line) == entry }
   }
 
-  prove every entry in missed {
-    any line in lines { unindented(line) == entry }
-  }
-
-  prove every entry in flagged { shown.has(entry) }
-  prove every entry in missed { shown.has(entry) }
   proof alarms_carry_over(flagged, missed, shown, pairs)
   lines
 }
@@ -193,6 +184,9 @@ fn figures(pairs: [Pair]) -> List<Text> {
 
   var lines = section("The panel with more dots, against the one with fewer", tallies(pairs))
   for index, pair in pairs {
+    // Without this, the proof needs a long search.
+    invariant every line in lines { not line.has('\n') and is_neutral(unindented(line)) }
+
     title = "Pair {index + 1}: {pair.left.count()} left, {pair.right.count()} right"
     lines += section(title, comparison(pair))
   }
