@@ -64,21 +64,39 @@ lean different ways until the `set` row has no flags.
 
 ## What you can rely on
 
-**Proved,** for the values that the program measured:
-- Adjusting never changes the number of dots, never changes the other panel, and never leaves the two values
-  further apart.
-- A measure's status is "matched" exactly when its values are within 1%. If a match was asked for and they aren't,
-  its status is "not reached".
-- A measure is flagged exactly when it picks out the larger number in every pair that has a larger number and has
-  that measure in both panels, and there's at least one such pair.
+The proofs are about calls that finish. They don't rule out a crash.
+
+**Proved:**
+- **Measures.** A panel's values are always those of the dots that it has now. Total area, total outline and dot size
+  are within 0.0051 of their formulas. Spacing is within 0.0051 of the average of each dot's least gap, as that's
+  worked out in floats. Band area's geometry is only tested.
+- **The `m` key** keeps the number of dots, the other panel and every other pair, and never leaves the two values
+  further apart. Its message begins with "Matched" if they're then within 1%, and otherwise with "NOT REACHED".
+- **The main screen's other keys.** Only `l` changes the lock, and only `D` and `u` can change a pair that isn't shown.
+- **Statuses.** A measure is called "matched" exactly when its values are within 1%, and "NOT REACHED" exactly when
+  they aren't and a match was asked for. That covers the word in a cell on the screen and in a row of the report.
+  Putting it under the right pair is only tested.
+- **Flags.** A measure is flagged exactly when it picks out the larger number in every pair that has a larger number
+  and has that measure in both panels, and there's at least one such pair. The screen's cell says "slight" only if
+  all of those pairs are matched.
+- **The report's text** has a FLAG line for every flagged measure, which says higher or lower, and a NOT REACHED line
+  for every miss in every pair. No other line begins with those words. Its counts, values and percentages are only
+  tested.
+- **The coordinates** have one row for each dot of the set, with its exact place and radius, and no other rows.
+- **An export** removes the old report, and then writes those two texts for the whole set. If it fails, it warns.
+- **Saving.** What's saved reads back as the same set. The set is never saved unless `set.json` was read first, or
+  was missing. If the last save fails, the whole set is printed.
 
 **Checked each time,** with a proof that the check is right and that nothing gets around it:
 - No two dots touch and none is off its panel, whether they were placed, adjusted or read from a file.
 - In **one press** of `m` for another measure, a locked one moves by no more than 0.1% of what it was just before
-  that press. If it was matched, it stays matched. See "What the lock holds" for more presses than one.
+  that press. If it was matched, it stays matched, through any number of presses. See "What the lock holds".
 
 **Only tested:**
-- The measures themselves, against hand-worked cases, and band area against a slow model too.
+- Band area, against hand-worked cases and a slow model.
 - That the search finds a match. It's tested on the usual numbers from 2 to 32, and may miss a match that exists.
-- The keys, undo, and that the screen, the report and the coordinates show those dots, statuses and flags.
-- Saving and exporting, including with a failing disk and with power cuts.
+- That a lock's drift stays small. One layout is tested to stay within 0.2% over 100 presses.
+- The report's tallies, against a plain count, and the figures in each pair's table.
+- That a key which you type reaches its action, editing by hand, undo, and the numbers of dots in a new pair.
+- That the screen draws the current pair's dots, and shows the right cells and messages.
+- That edits are saved within a second, that a second copy is kept out, and what a failing disk or a power cut leaves.
