@@ -159,6 +159,7 @@ test "a second copy is kept out of the folder" {
 }
 
 test "the folder stays locked for as long as the program runs" {
+  Stdin.after(9s, "q")  // If the second copy got in, it would need a q of its own.
   while_it_runs(() => {
     _ = tasks.sleep(5s)
     expect main() == 1 and Log.lines.any(line => line.contains("open in another window"))
