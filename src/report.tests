@@ -152,3 +152,15 @@ test "the flags and the tallies agree with a plain count" (rows: Rows) {
 
   expect flag_lines(pairs) == expected
 }
+
+test "small dots that are over 1% apart in size are a miss, and are flagged" {
+  // Their average areas are 0.7944 and 0.7854.
+  fewer = panel_of(List.filled_by(7, i => (1000 + i * 1000, 5000, if i < 2 { 51 } else { 50 })))
+  pairs = [Pair { left: fewer, right: row_of(9, 50), asked: [:size] }]
+  expect report(pairs).contains(
+    each(
+      "NOT REACHED in pair 1: dot size, 1.2% apart",
+      "FLAG dot size: lower with more dots in 1 of 1\n",
+    )
+  )
+}
