@@ -53,6 +53,8 @@ Two values **match** if the higher is at most 1% above the lower. A measure is *
 dots is higher in it in every pair, or lower in every pair. A pair such as 8 and 16 can't match on all five, so mix pairs that
 lean different ways until the `set` row has no flags.
 
+Values are compared to four decimal places and shown to two, so two that look the same can still raise a flag.
+
 ## What the lock holds
 
 - **The 0.1% is for each press of `m`, and can add up.** The lock doesn't remember the value at which you set it.
@@ -68,7 +70,7 @@ The proofs are about calls that finish. They don't rule out a crash.
 
 **Proved:**
 - **Measures.** A panel's values are always those of the dots that it has now. Total area, total outline and dot size
-  are within 0.0051 of their formulas. Spacing is within 0.0051 of the average of each dot's least gap, as that's
+  are within 0.000051 of their formulas. Spacing is within 0.000051 of the average of each dot's least gap, as that's
   worked out in floats. Band area's geometry is only tested.
 - **The `m` key** keeps the number of dots, the other panel and every other pair, and never leaves the two values
   further apart. Its message begins with "Matched" if they're then within 1%, and otherwise with "NOT REACHED".
@@ -94,6 +96,7 @@ The proofs are about calls that finish. They don't rule out a crash.
 
 **Only tested:**
 - Band area, against hand-worked cases and a slow model.
+- That rounding to four places shifts no match or flag by more than about 0.02%, even for the smallest dots and gaps.
 - That the search finds a match. It's tested on the usual numbers from 2 to 32, and may miss a match that exists.
 - That a lock's drift stays small. One layout is tested to stay within 0.2% over 100 presses.
 - The report's tallies, against a plain count, and the figures in each pair's table.

@@ -106,7 +106,7 @@ test "over 100 adjustments, a locked measure moves by 0.1% each at most, and lit
     expect (bands[i] - bands[i - 1]).abs() * 1000 <= bands[i - 1]
   }
 
-  // This layout drifts by 0.13%, where the rule alone would allow about 10%.
+  // This layout drifts by 0.04%, where the rule alone would allow about 10%.
   expect (bands[100] - bands[0]).abs() * 500 <= bands[0]
 }
 

@@ -17,7 +17,7 @@ pub fn Lock.holds_in(self, panel: Panel) -> Bool {
 }
 
 // Restoring aims well inside what's allowed, so that repeated adjustments drift only slowly.
-const close_enough = 0.0001
+const close_enough = 0.00001
 
 const max_guesses = 8
 

@@ -11,15 +11,16 @@ pub table Measure | label: Str      | meaning: Str {
   size            | "dot size"      | "the average area of one dot"
 }
 
-// Whole hundredths of a unit, or of a square unit, so what's compared is exactly what's shown. A
-// panel packed with the smallest dots has an outline of about 1.6 million.
-pub type Amount = Int where 0 <= it <= 10_000_000
+// Whole ten-thousandths of a unit, or of a square unit. That's finer than what's shown, since a
+// hundredth is over 1% of the smallest dot's area. A panel packed with the smallest dots has an
+// outline of about 160 million.
+pub type Amount = Int where 0 <= it <= 1_000_000_000
 
 // Spacing needs two dots, and size needs one.
 pub type Readings { area: Amount, outline: Amount, spacing: Amount?, band: Amount, size: Amount? }
 
-// A hundredth of a square unit is 100 of the dots' own squares.
-const squares_per_hundredth = 100.0
+// The dots' own lengths are in hundredths, so their squares are in ten-thousandths already.
+const per_hundredth = 100
 
 // Whether `amount` is π × `top` / `bottom`, to within 0.51: a half for rounding, and a little for
 // the floats. It's in whole numbers, with its own digits of π, to share nothing with the code.
@@ -33,12 +34,12 @@ pub spec fn is_reading(reading: Amount?, measure: Measure, dots: [Dot]) -> Bool 
   radii = dots.sum(dot => Int(dot.radius))
   squares = dots.sum(dot => dot.radius * dot.radius)
   match measure {
-    :area => reading is some(area) and is_pi_times(area, squares, 100)
-    :outline => reading is some(outline) and is_pi_times(outline, 2 * radii, 1)
+    :area => reading is some(area) and is_pi_times(area, squares, 1)
+    :outline => reading is some(outline) and is_pi_times(outline, 200 * radii, 1)
     :spacing => (reading is none) == (dots.size < 2)
     :band => reading is not none
     :size if dots.size == 0 => reading is none
-    :size => reading is some(size) and is_pi_times(size, squares, 100 * dots.size)
+    :size => reading is some(size) and is_pi_times(size, squares, dots.size)
   }
 }
 
@@ -46,15 +47,19 @@ pub spec fn is_reading(reading: Amount?, measure: Measure, dots: [Dot]) -> Bool 
 pub fn Readings.of(dots: [Dot]) -> Readings {
   claim every measure: Measure { is_reading(result.get(measure), measure, dots) }
   claim if result.get(:spacing) is some(spacing) {
-    (F64(spacing) - nearest_gaps(dots).sum() / F64(dots.size)).abs() <= 0.51
+    (F64(spacing) - nearest_gaps(dots).sum() / F64(dots.size) * 100.0).abs() <= 0.51
   }
 
   squared_radii = dots.sum(dot => dot.radius * dot.radius)
   Readings {
     area: area_per(1, squared_radii),
     outline: circumference(dots.sum(dot => Int(dot.radius))),
-    spacing: if dots.size < 2 { none } else { rounded(nearest_gaps(dots).sum() / F64(dots.size)) },
-    band: rounded(band.area(band.around(dots)) / squares_per_hundredth),
+    spacing: if dots.size < 2 {
+      none
+    } else {
+      rounded(nearest_gaps(dots).sum() / F64(dots.size) * F64(per_hundredth))
+    },
+    band: rounded(band.area(band.around(dots))),
     size: if dots.is_empty() { none } else { area_per(dots.size, squared_radii) },
   }
 }
@@ -62,15 +67,15 @@ pub fn Readings.of(dots: [Dot]) -> Readings {
 // The area of circles whose squared radii have this sum, shared among `count`.
 fn area_per(count: Size, squared_radii: Int) -> Amount {
   require count > 0
-  claim is_pi_times(result, squared_radii, 100 * count)
+  claim is_pi_times(result, squared_radii, count)
 
-  rounded(pi * F64(squared_radii) / squares_per_hundredth / F64(count))
+  rounded(pi * F64(squared_radii) / F64(count))
 }
 
 fn circumference(radius: Int) -> Amount {
-  claim is_pi_times(result, 2 * radius, 1)
+  claim is_pi_times(result, 200 * radius, 1)
 
-  rounded(tau * F64(radius))
+  rounded(tau * F64(radius * per_hundredth))
 }
 
 pub fn Readings.get(self, measure: Measure) -> Amount? {
@@ -120,14 +125,15 @@ pub fn nearest_gaps(dots: [Dot]) -> List<F64> {
 }
 
 fn rounded(value: F64) -> Amount {
-  claim -1.0 <= value <= 10_000_001.0 and (F64(result) - value).abs() <= 0.500001
+  claim -1.0 <= value <= 1_000_000_001.0 and (F64(result) - value).abs() <= 0.500001
 
   Amount.of(value.round().to_int() else panic("a measure is finite"))
     else panic("no panel has room for more")
 }
 
+// To the nearest hundredth.
 pub fn amount_text(amount: Amount?) -> Text {
-  if amount is some(known) { hundredths(known) } else { "-" }
+  if amount is some(known) { hundredths((known + per_hundredth / 2) / per_hundredth) } else { "-" }
 }
 
 // Two values match if neither is more than 1% above the other.

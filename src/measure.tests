@@ -8,14 +8,14 @@ fn values(dots: [(Int, Int, Int)]) -> List<Size?> {
 test "an empty panel has no spacing and no dot size" { expect values([]) == [0, 0, none, 0, none] }
 
 test "one dot has no spacing" {
-  expect values([(5000, 5000, 1000)]) == [31416, 6283, none, 31416, 31416]
+  expect values([(5000, 5000, 1000)]) == [3_141_593, 628_319, none, 3_141_593, 3_141_593]
 }
 
 test "three dots, worked out by hand" {
   // The sides of the triangle are 30, 40 and 50, so the nearest gaps are 26, 26 and 36. The band is
   // the triangle (600), a strip along its sides (120 × 2) and one whole dot in the corners.
   dots = [(2000, 2000, 200), (5000, 2000, 200), (2000, 6000, 200)]
-  expect values(dots) == [3770, 3770, 2933, 85257, 1257]
+  expect values(dots) == [376_991, 376_991, 293_333, 8_525_664, 125_664]
 }
 
 test "the nearest neighbour is the nearest edge, and not the nearest centre" {
@@ -36,7 +36,7 @@ fn plain_spacing(dots: [Dot]) -> F64? {
 test "a panel's spacing agrees with a plain model" (tries: u8, seed: u16) {
   panel = irregular_panel(tries, seed)
   if plain_spacing(panel.dots) is some(plain) {
-    expect panel.value(:spacing) is some(spacing) and F64(spacing).is_near(plain, 0.501)
+    expect panel.value(:spacing) is some(spacing) and F64(spacing).is_near(100.0 * plain, 0.501)
   } else {
     expect panel.value(:spacing) is none
   }
@@ -45,6 +45,10 @@ test "a panel's spacing agrees with a plain model" (tries: u8, seed: u16) {
 test "the order of the dots makes no difference" (seeds: [(u8, u8, u8)]) {
   dots = generated_panel(seeds).dots
   expect Readings.of(dots) == Readings.of(dots.reversed())
+}
+
+test "a value is shown to the nearest hundredth" {
+  expect amount_text(7949) == "0.79" and amount_text(7950) == "0.80" and amount_text(none) == "-"
 }
 
 test "a match is within 1% of the lower value" {

@@ -60,7 +60,7 @@ test "a whole report" {
       total outline      50.27      50.52       0.5%  matched
       spacing             2.00       5.98     199.0%  not matched
       band area         130.27     133.29       2.4%  NOT REACHED
-      dot size           50.27      12.69     296.2%  not matched
+      dot size           50.27      12.69     296.1%  not matched
 
     Pair 2: 3 left, 1 right
     """)

@@ -94,7 +94,7 @@ test "the measures follow each edit" {
   (_, screen) = from_blank(" \t {right.repeat(4)} +")
   expect table_words(screen, "left") == "left 28.27 18.85 - 28.27 28.27"
   expect table_words(screen, "right") == "right 61.46 39.27 3.75 93.25 30.73"
-  expect table_words(screen, "apart") == "apart 117.5% 108.4% - 229.9% 8.8%"
+  expect table_words(screen, "apart") == "apart 117.4% 108.4% - 229.8% 8.7%"
 }
 
 test "one measure is matched and locked, and then a second is matched" {
@@ -110,12 +110,12 @@ test "a match changes one panel of one pair, and keeps the lock" {
   expect app.pairs == [pair, Pair { ..pair, right: app.pair().right, asked: [:area] }, pair]
   expect table_words(screen, "apart").starts_with("apart matched")
 
-  // The band was 50 × 6, and a dot of radius 3 at its ends, which is 328.27.
-  expect app.pair().right.value(:band) is some(band) and 32_795 <= band <= 32_859
+  // The band was 50 × 6, and a dot of radius 3 at its ends, which is 328.2743.
+  expect app.pair().right.value(:band) is some(band) and 3_279_461 <= band <= 3_286_025
 }
 
 test "a match that isn't reached says so, and stays in the table" {
-  expect after([], "5l1m").1.contains("NOT REACHED: total area with dot size locked. 100.1% apart.")
+  expect after([], "5l1m").1.contains("NOT REACHED: total area with dot size locked. 100.0% apart.")
   expect table_words(after([], "5l1m{up}").1, "apart").starts_with("apart NOT REACHED")
   expect from_blank(" 3m").1.contains("NOT REACHED: spacing. A panel has too few dots.")
 }
