@@ -63,6 +63,10 @@ test "8 and 16 dots can be matched on one measure, locked, and matched on a seco
   expect twice.status(first) == :matched and twice.status(second) == :matched
 }
 
+test "a match that needs very uneven dots is reached in one press" {
+  expect adjusted(scattered(8, 4, 1), :left, :outline, :size).status(:outline) == :matched
+}
+
 test "without the lock, a second match undoes the first, and says so" {
   twice = adjusted(adjusted(scattered(8, 16, 1), :right, :area), :right, :outline)
   expect twice.status(:outline) == :matched and twice.status(:area) == :not_reached
