@@ -67,6 +67,13 @@ test "a match that needs very uneven dots is reached in one press" {
   expect adjusted(scattered(8, 4, 1), :left, :outline, :size).status(:outline) == :matched
 }
 
+test "for the usual numbers, under any lock, asking again doesn't turn a miss into a match" {
+  (left, right) = each((2, 3), (4, 8), (8, 12), (8, 16), (16, 32))
+  (measure, locked, side) = (each(Measure.all), each(Measure.all), each(Side.all))
+  once = adjusted(scattered(left, right, 1), side, measure, locked)
+  expect adjusted(once, side, measure, locked).status(measure) == once.status(measure)
+}
+
 test "without the lock, a second match undoes the first, and says so" {
   twice = adjusted(adjusted(scattered(8, 16, 1), :right, :area), :right, :outline)
   expect twice.status(:outline) == :matched and twice.status(:area) == :not_reached
