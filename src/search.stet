@@ -6,7 +6,9 @@ import ./panel { Panel }
 
 const first_step = 0.25
 const last_step = 0.00002
-const rounds = 4
+
+// Making 8 dots uneven enough to match 4, under a lock, takes more than four.
+const rounds = 8
 
 // The search stops after looking at this many pairs of dots, which takes a second or two. Only
 // panels with hundreds of dots get that far.
