@@ -225,6 +225,10 @@ test "whatever came before, u takes back just the last edit" (choices: Choices, 
   if after(start, edited).0.pairs != before { expect after(start, edited + "u").0.pairs == before }
 }
 
+test "a key that changed nothing doesn't offer an undo" {
+  expect not after([], each("5l1m.xm", "D xD")).1.contains("undo")
+}
+
 test "the report can be read to its end, and closed" {
   expect after([], "r").1.contains("FLAG total area: higher with more dots in 1 of 1")
   expect after([], "r\x1b[F").1.contains("the average gap to the nearest dot, edge to edge")
