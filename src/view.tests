@@ -229,6 +229,23 @@ test "a key that changed nothing doesn't offer an undo" {
   expect not after([], each("5l1m.xm", "D xD")).1.contains("undo")
 }
 
+test "whenever a message offers an undo, u takes back that key alone" (choices: Choices) {
+  var app = App.new([Pair { left: row_of(1, 300), right: row_of(3, 200) }], 1)
+  var session = ui.Session.new((80, 24))
+  for choice in choices {
+    // The second press is the likelier to change nothing.
+    for _ in 0..2 {
+      before = copy app.pairs
+      session.send_keys(editing_keys[choice % editing_keys.size], uses_alt: false)
+      _ = session.render((edit provider) => with ui.View = edit provider { show(edit app) })
+      if not app.notice.text.contains("u to undo") { continue }
+      var undone = copy app
+      undone.undo()
+      expect undone.pairs == before
+    }
+  }
+}
+
 test "the report can be read to its end, and closed" {
   expect after([], "r").1.contains("FLAG total area: higher with more dots in 1 of 1")
   expect after([], "r\x1b[F").1.contains("the average gap to the nearest dot, edge to edge")
