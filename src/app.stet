@@ -189,6 +189,7 @@ pub fn App.add_pair(edit self) {
 // A set always has a pair, so the only one is emptied instead.
 pub fn App.delete_pair(edit self) {
   if @pairs.size == 1 {
+    if @pair() == Pair.empty() { return @warn("The only pair is already empty.") }
     @set_pair(Pair.empty())
   } else {
     index = @current
@@ -298,6 +299,8 @@ fn outcome(before: Pair, after: Pair, target: Measure, locked: Measure?) -> Noti
 
   advice = if after.percent_apart(target) is none {
     "A panel has too few dots."
+  } else if after == before {
+    "Try from the other panel."
   } else {
     "Try from the other panel, or u to undo."
   }
