@@ -1,5 +1,6 @@
 // A Session runs the view with no terminal.
 import ./pair { Pair }
+import ./panel { Panel }
 import ./samples { panel_of, row_of }
 
 const up = "\x1b[A"
@@ -95,6 +96,11 @@ test "the measures follow each edit" {
   expect table_words(screen, "left") == "left 28.27 18.85 - 28.27 28.27"
   expect table_words(screen, "right") == "right 61.46 39.27 3.75 93.25 30.73"
   expect table_words(screen, "apart") == "apart 117.4% 108.4% - 229.8% 8.7%"
+}
+
+test "a locked band area doesn't run into the spacing beside it" {
+  pair = Pair { left: panel_of([(1000, 5000, 900), (9000, 5000, 900)]), right: Panel.empty() }
+  expect table_words(after([pair], "4l").1, "left").contains(" 62.00 ")
 }
 
 test "one measure is matched and locked, and then a second is matched" {
