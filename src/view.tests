@@ -1,7 +1,7 @@
 // A Session runs the view with no terminal.
 import ./pair { Pair }
 import ./panel { Panel }
-import ./samples { panel_of, row_of }
+import ./samples { generated_panel, panel_of, row_of }
 
 const up = "\x1b[A"
 const down = "\x1b[B"
@@ -101,6 +101,17 @@ test "the measures follow each edit" {
 test "a locked band area doesn't run into the spacing beside it" {
   pair = Pair { left: panel_of([(1000, 5000, 900), (9000, 5000, 900)]), right: Panel.empty() }
   expect table_words(after([pair], "4l").1, "left").contains(" 62.00 ")
+}
+
+test "each value in the table is whole and stands apart, under any lock" (
+  seeds: [(u8, u8, u8)],
+  locked: Measure,
+) {
+  panel = generated_panel(seeds)
+  (_, screen) = after([Pair { left: panel, right: panel }], "{Int(locked) + 1}l")
+  row = table_words(screen, "left")
+  expect row.words().filter(word => not word.bytes.all(byte => byte.is_letter())).join(" ")
+    == Measure.all.map(measure => amount_text(panel.value(measure))).join(" ")
 }
 
 test "one measure is matched and locked, and then a second is matched" {
