@@ -97,7 +97,7 @@ fn measures(app: App) {
   for side in Side.all {
     table_row(side.name, measure => {
       amount = amount_text(pair.panel(side).value(measure))
-      if app.locked == measure { ("locked {amount}", accent) } else { (amount, Style {}) }
+      if app.locked == measure { ("lock {amount}", accent) } else { (amount, Style {}) }
     })
   }
 

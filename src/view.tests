@@ -118,7 +118,7 @@ test "one measure is matched and locked, and then a second is matched" {
   (app, screen) = after([], "\tlm4m")
   expect app.pair().status(:area) == :matched and app.pair().status(:band) == :matched
   expect screen.contains("Matched band area with total area locked.")
-  expect table_words(screen, "left").starts_with("left locked 226.19")
+  expect table_words(screen, "left").starts_with("left lock 226.19")
 }
 
 test "a match changes one panel of one pair, and keeps the lock" {
