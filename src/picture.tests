@@ -16,6 +16,10 @@ test "dots smaller than a pixel show, with the band between them" {
 
 test "the cursor is a cross" { expect drawn(Panel.empty(), 2, (100, 100)) == ["⡏⠉⠁", "⠁"] }
 
+test "the cursor shows in the bottom right corner" {
+  expect drawn(Panel.empty(), 2, (10_000, 10_000)) == ["   ⢀", " ⢀⣀⣸"]
+}
+
 test "any panel can be drawn at any size" (
   seeds: [(u8, u8, u8)],
   rows: u8,
