@@ -55,3 +55,17 @@ test "all of every dot shows where it is, wherever the cursor is" (
 
   expect panel.dots.all(dot => is_lit(lines, dot.x / 250, dot.y / 250))
 }
+
+test "the cursor shows where it is, wherever the arrows take it, at any size" {
+  rows = each(1..=30)
+  for x in 0..=10_000 by 1250 {
+    for y in 0..=10_000 by 1250 {
+      lines = drawn(Panel.empty(), rows, (x, y))
+
+      // A point on the line between two pixels may go to either.
+      columns = [max(x - 1, 0), min(x + 1, 9999)].map(at => Size(at * 4 * rows / 10_000))
+      levels = [max(y - 1, 0), min(y + 1, 9999)].map(at => Size(at * 4 * rows / 10_000))
+      expect columns.any(column => levels.any(level => is_lit(lines, column, level)))
+    }
+  }
+}
