@@ -29,7 +29,9 @@ pub fn draw(edit frame: Frame, panel: Panel, cursor: (Coordinate, Coordinate)?) 
   if cursor is some((x, y)) {
     chosen = panel.dots.first_where(dot => dot.covers(x, y))
     if chosen is some(dot) { picture.draw_dot(dot, :chosen) }
-    picture.draw_cursor(F64(x), F64(y))
+
+    // The right and bottom edges are just past the last pixel.
+    picture.draw_cursor(F64(min(x, panel_size - 1)), F64(min(y, panel_size - 1)))
   }
 
   for i, cell in picture.cells {
