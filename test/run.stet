@@ -92,7 +92,22 @@ fn fullest_panel() {
   expect_dots(4940 + 2470)
 }
 
+// Each search of the fullest panel is slow, and no timer runs until all of the keys are done.
+fn edit_before_searches() {
+  before = io.read("study/set.json")
+  var window = Window.open()
+  window.press("", "4,940 dots")
+  window.press(".x{"m".repeat(1000)}", "")
+  for _ in 0..200 {
+    if io.read("study/set.json") != before { return }
+    _ = tasks.sleep(100ms)
+  }
+
+  panic("the edit wasn't saved before the searches")
+}
+
 fn main() {
   short_session()
   fullest_panel()
+  edit_before_searches()
 }
