@@ -4,6 +4,7 @@ import system { FakeDisk, FakeEnv, FakeLog, FakeStdin, FakeStdout }
 import tasks
 import unix { FakeTerminal }
 import ./report { coordinates, report }
+import ./samples { row_of }
 
 with Env = FakeEnv { vars: Map(), arguments: ["study"] },
   Fs, Disk, FileInfo, FileControl = FakeDisk.new(),
@@ -85,6 +86,17 @@ test "a stream of edits doesn't put the save off" {
   while_it_runs(() => {
     _ = tasks.sleep(3s)
     expect saved_counts() == [(1, 0)]
+  })
+}
+
+test "any kind of edit is on the disk before a search starts" {
+  start = [Pair { left: row_of(2, 300), right: row_of(3, 300) }]
+  io.make_folders("study")
+  folder.save("study", start)
+  Stdin.after(1s, each(" ", ".x", ".+", ">", ".\r\x1b[A", "D", "n2 3\r", "m") + "4m")
+  while_it_runs(() => {
+    _ = tasks.sleep(1001ms)
+    expect folder.load("study") != start
   })
 }
 
