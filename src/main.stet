@@ -47,10 +47,18 @@ fn Work.save(edit self, path: Path) {
 }
 
 // Editing goes on after a failed save, which is shown until a later one succeeds.
+fn Work.save_or_warn(edit self, path: Path) {
+  @save(path) catch e { @app.save_problem = "{e}" }
+}
+
 fn Work.autosave(edit self, path: Path) {
-  if not @is_saved() and ui.every("save", save_interval) {
-    @save(path) catch e { @app.save_problem = "{e}" }
-  }
+  if not @is_saved() and ui.every("save", save_interval) { @save_or_warn(path) }
+
+  // Searches hold up the timer, and a run of them can outlast `time_to_stop`.
+  ui.intercept_keys(event => {
+    if event is :key(:char('m'), :plain) { @save_or_warn(path) }
+    false
+  })
 }
 
 // The last save. If it fails, the whole set is printed, so that it can still be kept.

@@ -1,4 +1,5 @@
 // These tests run the real main on a fake terminal. Time is simulated, so waiting takes no time.
+import sim
 import sockets { FakeSignals }
 import system { FakeDisk, FakeEnv, FakeLog, FakeStdin, FakeStdout }
 import tasks
@@ -90,6 +91,7 @@ test "a stream of edits doesn't put the save off" {
 }
 
 test "any kind of edit is on the disk before a search starts" {
+  sim.set_max_delay(0ms)  // So a save takes no time.
   start = [Pair { left: row_of(2, 300), right: row_of(3, 300) }]
   io.make_folders("study")
   folder.save("study", start)
