@@ -114,6 +114,17 @@ test "a save that failed is tried again, with no key pressed" {
   })
 }
 
+test "the warning of a failed save goes once one succeeds" {
+  run_as_written()
+  var work = open("study")
+  work.save_or_warn("study")
+  expect work.app.save_problem is not none
+
+  io.make_folders("study")
+  work.save_or_warn("study")
+  expect work.app.save_problem is none
+}
+
 test "work that can't be saved is said to be, and printed at the end" {
   run_as_written()
   io.make_folders("study")
