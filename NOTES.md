@@ -7,6 +7,10 @@
   current panel is brought to it.
 - **Should a lock remember the value at which it was set?** It doesn't. Each press of `m` may move the measure by
   0.1% of what it then is, so many presses can move it further. README.md says exactly what holds.
+  Remembering would stop that, but needs a rule for what an edit by hand, an undo or another pair does to the value.
+- **May `m` start a picture afresh?** It only reshapes the one that's there, so it can miss a match that exists. A
+  straight row of 8 dots missed a scattered panel's spacing in 19 of 50 trials, and said NOT REACHED. Scattering the
+  dots again might reach more, but would lose her arrangement.
 - **How close is a match?** The spec doesn't say. Here the higher value is at most 1% above the lower.
 - **Does a tiny difference "pick out" the larger number?** Here it does, since a missed flag costs more than a
   needless one. A measure that leans the same way in every pair is flagged even if some of those pairs are
@@ -39,8 +43,10 @@
 - There's one lock. It binds only `m`, and not edits by hand. Neither it nor the undo history is saved.
 - A new pair's dots are scattered at random. It's refused if they find no room, which happens at about 1,800.
 - Deleting the only pair empties it.
+- A key that changes nothing isn't a step of undo, and doesn't offer one. There's no redo.
 - `set.json` has lengths in hundredths, and `coordinates.csv` has them in units. An export replaces the last one, and
   doesn't follow later edits. One that's cut short leaves no report, or the last export whole.
 - If a save fails, the screen says so and editing goes on. If it still fails at the end, the set is printed, and the
-  exit code is 1.
-- Only one copy of the program can have a folder open.
+  exit code is 1, unless a signal ended the program.
+- Only one copy of the program can have a folder open. It doesn't notice if something else changes or removes
+  `set.json` meanwhile.

@@ -58,7 +58,8 @@ Values are compared to four decimal places and shown to two, so two that look th
 ## What the lock holds
 
 - **The 0.1% is for each press of `m`, and can add up.** The lock doesn't remember the value at which you set it.
-  With band area locked, 100 presses have moved it by 0.13% in all, and the rule alone would allow about 10%.
+  In trials, 100 presses have moved it by up to 0.2% with 4 to 16 dots, and by 0.75% with two. The rule alone would
+  allow about 10%.
 - **A locked measure that's matched stays matched,** however often you press `m`, on either panel. So match it first.
   If you then adjust only one panel, it stays within 1% of the other's value, which doesn't move. If you adjust
   both, the two can drift together.
@@ -66,14 +67,15 @@ Values are compared to four decimal places and shown to two, so two that look th
 
 ## What you can rely on
 
-The proofs are about calls that finish. They don't rule out a crash.
+The proofs are about calls that finish. They don't rule out a crash. Those about matches, flags and the lock are about
+the values as rounded to four places.
 
 **Proved:**
 - **Measures.** A panel's values are always those of the dots that it has now. Total area, total outline and dot size
   are within 0.000051 of their formulas. Spacing is within 0.000051 of the average of each dot's least gap, as that's
   worked out in floats. Band area's geometry is only tested.
-- **The `m` key** keeps the number of dots, the other panel and every other pair, and never leaves the two values
-  further apart. Its message begins with "Matched" if they're then within 1%, and otherwise with "NOT REACHED".
+- **The `m` key** keeps the number of dots, the other panel and every other pair, and never widens the difference between
+  the two values. Its message begins with "Matched" if they're then within 1%, and otherwise with "NOT REACHED".
 - **The main screen's other keys.** Only `l` changes the lock, and only `D` and `u` can change a pair that isn't shown.
 - **Statuses.** A measure is called "matched" exactly when its values are within 1%, and "NOT REACHED" exactly when
   they aren't and a match was asked for. That covers the word in a cell on the screen and in a row of the report.
@@ -102,4 +104,5 @@ The proofs are about calls that finish. They don't rule out a crash.
 - The report's tallies, against a plain count, and the figures in each pair's table.
 - That a key which you type reaches its action, editing by hand, undo, and the numbers of dots in a new pair.
 - That the screen draws the current pair's dots, and shows the right cells and messages.
-- That edits are saved within a second, that a second copy is kept out, and what a failing disk or a power cut leaves.
+- That edits are saved within a second and before any search, that the set which was read is the one that's opened,
+  that a second copy is kept out, and what a failing disk or a power cut leaves.
