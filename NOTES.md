@@ -1,35 +1,33 @@
 # Notes
 
 ## Open questions about the spec
-- **What does a lock hold?** "She locks one measure and asks the program to adjust toward a match" may mean
-  "keep this one while you match another", or "match this one". Both work. The lock keeps its measure while
-  another is matched. If the locked measure is itself the one to match, the other panel keeps its value and the
-  current panel is brought to it.
-- **Should a lock remember the value at which it was set?** It doesn't. Each press of `m` may move the measure by
-  0.1% of what it then is, so many presses can move it further. README.md says exactly what holds.
-  Remembering would stop that, but needs a rule for what an edit by hand, an undo or another pair does to the value.
-- **May `m` start a picture afresh?** It only reshapes the one that's there, so it can miss a match that exists. A
-  straight row of 8 dots missed a scattered panel's spacing in 19 of 50 trials, and said NOT REACHED. Scattering the
-  dots again might reach more, but would lose her arrangement.
-- **How close is a match?** The spec doesn't say. Here the higher value is at most 1% above the lower.
-- **Does a tiny difference "pick out" the larger number?** Here it does, since a missed flag costs more than a
-  needless one. A measure that leans the same way in every pair is flagged even if some of those pairs are
-  matched, and the report says how many are. Likewise, one pair that leans the other way by a hair clears it.
-- **Is the size of one dot a measure?** The spec lists four measures, but also asks that size doesn't give the
-  answer away. Matching total area in every pair makes the more numerous dots the smaller ones every time, so
-  average dot size is a fifth measure here.
+- **What if only one pair's numbers differ?** The ticket expects `b` to balance any 2 to 48 newly scattered pairs. But
+  pairs with equal numbers don't lean, so 8 and 16 beside 8 and 8 is no better than 8 and 16 alone, which can't be
+  balanced. `b` says NOT REACHED there. I take the promise to need two pairs whose numbers differ.
 
 ## Rules that must always hold
 1. Adjusting never adds or removes a dot.
 2. No two dots touch, and no dot is off its panel, whether I placed them, the program did or a file did.
 3. A match is only called a match if it is one. One that I asked for and didn't get is shown as not reached.
 4. A measure that picks out the larger number in every pair is flagged, whether by being higher or lower.
-5. Adjusting keeps the measure that I locked, to 0.1% in each press, and never costs it a match. It leaves the other
+5. Adjusting keeps the measure that I locked, to 0.1% in each press, and never costs it a match. `m` leaves the other
    panel and the other pairs alone.
 6. The exported coordinates are the dots that I saw, and the report beside them is about those dots.
 7. My work isn't lost without my being told, and a file that can't be read is never overwritten.
+8. A measure or a set is called balanced exactly when it is.
+9. Balancing never adds or removes a dot, makes dots touch or pushes one off its panel.
+10. Balancing never costs me my lock, a match that I asked for, or a measure that was balanced.
 
 ## Other rules that a user would notice
+- Two values match if the higher is at most 1% above the lower.
+- Average dot size is a fifth measure, beside the spec's four.
+- A measure that's higher with more dots in every pair, or lower in every pair, is flagged even if some of those pairs
+  are matched, and the report says how many are. One pair that goes the other way by a hair clears it.
+- The lock keeps its measure while another is matched. If the locked measure is itself the one to match, the other
+  panel keeps its value and the current panel is brought to it.
+- A lock doesn't remember the value at which it was set. Each press of `m` or `b` may move the measure by 0.1% of what
+  it then is.
+- `m` only reshapes the picture that's there, and never scatters it afresh, so it can miss a match that exists.
 - Dots stay 0.5 units from each other and from the edge, and a radius is at least 0.5. Positions and sizes are whole
   hundredths of a unit.
 - Spacing needs two dots, and dot size needs one. A pair that lacks a measure, or whose numbers are equal, neither
@@ -37,10 +35,28 @@
 - A match that's out of reach leaves the closest layout that was found. If that gains under 1%, the dots stay put.
 - A pair remembers each match that was asked for, unless that's undone. If a later edit or match spoils one, it's
   shown as not reached.
-- Adjusting may move and resize any of the panel's dots. It tries resizing or spreading them all alike first, and
+- `m` may move and resize any of the panel's dots. It tries resizing or spreading them all alike first, and
   makes their sizes or gaps uneven only if that isn't enough.
-- The search gives up after a second or two, which only happens with hundreds of dots.
-- There's one lock. It binds only `m`, and not edits by hand. Neither it nor the undo history is saved.
+- `m` gives up after a second or two, which only happens with hundreds of dots.
+- For the verdict, a pair leans higher or lower as its panel with more dots does, unless the measure is matched, a
+  panel lacks it or the numbers are equal. A lean is strong if the higher value is more than 10% above the lower. A
+  measure is balanced if its higher and lower leans are even, and its strong ones are too. Counts are even if they're
+  equal, or one apart with neither zero.
+- An empty panel has a total area, total outline and band area of zero, so a pair such as 0 and 8 leans strongly in
+  those.
+- The `set` row shows a flag in place of the verdict, even if the measure is balanced. The report has both.
+- `b` may move and resize the dots of both panels, in any pair whose numbers differ. Each new radius is within 0.02 of
+  the old one times one factor for its panel. It takes no radius below 1.00, and doesn't shrink one that's below.
+- `b` doesn't count as asking for a match. It may undo one that wasn't asked for, unless that measure is locked.
+- Where `b` must choose, an earlier measure outranks all the later ones together.
+- If `b` can't balance one more measure, no dot changes. Otherwise one `u` takes all of it back. Neither key changes
+  which pair is on the screen.
+- `b`'s message begins "Balanced" if all five measures are. Otherwise it's a warning that begins "NOT REACHED", and
+  names the unbalanced measures and no others.
+- With no lock and no matches asked for, `b` balances 2 to 48 newly scattered pairs of 2 to 32 dots a panel, where one
+  number is at most four times the other. On any set it gives up after about ten seconds at most.
+- Earlier edits are saved before `m` or `b` starts.
+- There's one lock. It binds only `m` and `b`, and not edits by hand. Neither it nor the undo history is saved.
 - A new pair's dots are scattered at random. It's refused if they find no room, which happens at about 1,800.
 - Deleting the only pair empties it.
 - A key that changes nothing isn't a step of undo, and doesn't offer one. There's no redo.
