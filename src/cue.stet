@@ -19,7 +19,7 @@ pub spec fn can_compare(pair: Pair, measure: Measure) -> Bool {
 }
 
 // Whether a baby who looks only for the higher value, or only for the lower, finds the most dots.
-spec fn finds_larger(pair: Pair, measure: Measure, looks_for: Lean) -> Bool {
+pub spec fn finds_larger(pair: Pair, measure: Measure, looks_for: Lean) -> Bool {
   pair.left.value(measure) is some(left) and pair.right.value(measure) is some(right) and {
     picks_left = if looks_for is :higher { left > right } else { left < right }
     picks_right = if looks_for is :higher { right > left } else { right < left }

@@ -1,6 +1,7 @@
 // Panels for the tests of other modules.
 import random
 import ./dot { Dot }
+import ./pair { Pair }
 import ./panel { Panel }
 
 // Makes a panel from (x, y, radius) in hundredths.
@@ -37,4 +38,12 @@ pub fn irregular_panel(tries: Size, seed: Int) -> Panel {
 // Makes a row of up to nine equal dots, 10 units apart.
 pub fn row_of(count: Int, radius: Int) -> Panel {
   panel_of(List.filled_by(Size(count), i => (1000 + i * 1000, 5000, radius)))
+}
+
+// For each sum, makes a pair with one dot of radius 10.00, against two whose radii add up to it.
+pub fn one_against_two(sums: [Int]) -> List<Pair> {
+  sums.map(sum => Pair {
+    left: panel_of([(5000, 5000, 1000)]),
+    right: panel_of([(3000, 5000, 500), (7000, 5000, sum - 500)]),
+  })
 }
