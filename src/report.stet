@@ -3,6 +3,7 @@ import ./cue { Lean, always_finds_larger }
 import ./dot { Dot, hundredths, in_units }
 import ./measure { Measure, amount_text }
 import ./pair { Pair, Side, is_within_one_percent }
+import ./verdict { is_balanced }
 
 spec fn dot_row(pair_index: Int, side: Side, index: Int, dot: Dot) -> [u8] {
   "{pair_index + 1},{side.name},{index + 1},"
@@ -62,6 +63,14 @@ spec fn is_miss_line(line: [u8], index: Int, measure: Measure) -> Bool {
   line.starts_with("NOT REACHED in pair {index + 1}: {measure.label}, ")
 }
 
+spec fn is_verdict_line(line: [u8], pairs: [Pair], measure: Measure) -> Bool {
+  if is_balanced(pairs, measure) {
+    line.starts_with("balanced {measure.label}: ")
+  } else {
+    line.starts_with("UNBALANCED {measure.label}: ")
+  }
+}
+
 spec fn gives_away(pairs: [Pair], measure: Measure, lean: Lean) -> Bool {
   lean is not :equal and always_finds_larger(pairs, measure, lean)
 }
@@ -90,7 +99,17 @@ spec fn has_every_miss(lines: [[u8]], pairs: [Pair]) -> Bool {
   }
 }
 
-// The line raises no false alarm.
+spec fn has_every_verdict(lines: [[u8]], pairs: [Pair]) -> Bool {
+  every measure: Measure {
+    any line in lines { is_verdict_line(line, pairs, measure) }
+  }
+}
+
+spec fn gives_verdict(line: [u8]) -> Bool {
+  line.starts_with("balanced") or line.starts_with("UNBALANCED")
+}
+
+// The line raises no false alarm, and gives no false verdict.
 spec fn is_truthful(line: [u8], pairs: [Pair]) -> Bool {
   (if line.starts_with("FLAG") {
     any measure: Measure {
@@ -99,6 +118,9 @@ spec fn is_truthful(line: [u8], pairs: [Pair]) -> Bool {
       }
     }
   })
+    and (if gives_verdict(line) {
+      any measure: Measure { is_verdict_line(line, pairs, measure) }
+    })
     and if line.starts_with("NOT REACHED") {
       any index in 0..pairs.size {
         any measure: Measure {
@@ -108,9 +130,12 @@ spec fn is_truthful(line: [u8], pairs: [Pair]) -> Bool {
     }
 }
 
-// One line, which raises no alarm at all.
+// One line, which raises no alarm and gives no verdict.
 spec fn is_neutral(line: [u8]) -> Bool {
-  not line.has('\n') and not line.starts_with("FLAG") and not line.starts_with("NOT REACHED")
+  not line.has('\n')
+    and not line.starts_with("FLAG")
+    and not line.starts_with("NOT REACHED")
+    and not gives_verdict(line)
 }
 
 // The row of a pair's table for this measure, which only says "matched" of a match.
@@ -133,9 +158,10 @@ spec fn unindented(line: [u8]) -> [u8] {
 spec fn lines_in(text: [u8]) -> [[u8]] { text.parts('\n').map(line => unindented(line)) }
 
 pub fn report(pairs: [Pair]) -> Text {
-  // The text has a line for each flag and each miss in the whole set, and for no others.
+  // The text has a line for each flag, miss and verdict in the whole set, and for no others.
   claim has_every_flag(lines_in(result), pairs)
   claim has_every_miss(lines_in(result), pairs)
+  claim has_every_verdict(lines_in(result), pairs)
   claim every line in lines_in(result) { is_truthful(line, pairs) }
 
   lines = report_lines(pairs)
@@ -155,13 +181,15 @@ fn report_lines(pairs: [Pair]) -> List<Text> {
   claim result.size > 0
   claim has_every_flag(result.map(line => unindented(line)), pairs)
   claim has_every_miss(result.map(line => unindented(line)), pairs)
+  claim has_every_verdict(result.map(line => unindented(line)), pairs)
   claim every line in result { not line.has('\n') and is_truthful(unindented(line), pairs) }
 
   title = "Dot Display Balancer: report on {pairs.size.with_noun("pair", "pairs")}"
-  (flagged, missed) = (flags(pairs), misses(pairs))
+  (flagged, missed, judged) = (flags(pairs), misses(pairs), verdicts(pairs))
   lines = [title, ""]
     + section("Measures that pick out the larger number in every pair", flagged)
     + section("Matches that were asked for and not reached", missed)
+    + section("Whether each measure leans both ways evenly", judged)
     + figures(pairs)
 
   spec shown = lines.map(line => unindented(line))
@@ -266,6 +294,24 @@ fn miss_line(index: Size, pair: Pair, measure: Measure) -> Text {
   "NOT REACHED in pair {index + 1}: {measure.label}, {apart}"
 }
 
+fn verdicts(pairs: [Pair]) -> List<Text> {
+  claim has_every_verdict(result, pairs)
+  claim every line in result { not line.has('\n') and is_truthful(line, pairs) }
+
+  Measure.all.map(measure => verdict_line(pairs, measure))
+}
+
+fn verdict_line(pairs: [Pair], measure: Measure) -> Text {
+  claim is_verdict_line(result, pairs, measure)
+  claim not result.has('\n') and is_truthful(result, pairs)
+
+  tally = verdict.tally(pairs, measure)
+  word = if tally.is_even() { "balanced" } else { "UNBALANCED" }
+  higher = "higher in {tally.higher} ({tally.strongly_higher} strong)"
+  lower = "lower in {tally.lower} ({tally.strongly_lower} strong)"
+  "{word} {measure.label}: {higher}, {lower}"
+}
+
 fn tallies(pairs: [Pair]) -> List<Text> {
   claim every line in result { is_neutral(line) }
 
@@ -312,5 +358,9 @@ fn definitions() -> List<Text> {
     "They're compared to four decimal places, and shown to two.",
     "A pair can't say if its numbers are equal, or a panel has too few dots",
     "for the measure. Such pairs neither raise a flag nor clear one.",
+    "A pair leans as its panel with more dots does, unless it's matched or",
+    "can't say. A lean is strong if the values are more than 10% apart.",
+    "Leans are even if both ways have as many, or are one apart with neither",
+    "zero. For balance, all the leans are even, and so are the strong ones.",
   ]
 }

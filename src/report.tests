@@ -1,5 +1,6 @@
+import arrays
 import csv
-import ./samples { generated_panel, panel_of, row_of }
+import ./samples { generated_panel, one_against_two, panel_of, row_of }
 
 test "the coordinates have a row for each dot" {
   pairs = [
@@ -44,6 +45,13 @@ test "a whole report" {
     Matches that were asked for and not reached
       NOT REACHED in pair 1: band area, 2.4% apart
       NOT REACHED in pair 2: spacing, too few dots
+
+    Whether each measure leans both ways evenly
+      balanced total area: higher in 1 (1 strong), lower in 1 (1 strong)
+      UNBALANCED total outline: higher in 1 (1 strong), lower in 0 (0 strong)
+      UNBALANCED spacing: higher in 1 (1 strong), lower in 0 (0 strong)
+      UNBALANCED band area: higher in 2 (1 strong), lower in 0 (0 strong)
+      UNBALANCED dot size: higher in 0 (0 strong), lower in 1 (1 strong)
 
     The panel with more dots, against the one with fewer
                         higher      lower      equal  can't say
@@ -163,4 +171,47 @@ test "small dots that are over 1% apart in size are a miss, and are flagged" {
       "FLAG dot size: lower with more dots in 1 of 1\n",
     )
   )
+}
+
+test "a verdict counts the leans each way, and the strong ones" {
+  (sums, line) = each(
+    (
+      [1101, 1100, 950, 900],
+      "balanced total outline: higher in 2 (1 strong), lower in 2 (1 strong)",
+    ),
+    ([1101, 1100, 950, 900], "balanced spacing: higher in 0 (0 strong), lower in 0 (0 strong)"),
+    (
+      [1101, 1100, 950, 910],
+      "UNBALANCED total outline: higher in 2 (1 strong), lower in 2 (0 strong)",
+    ),
+    (
+      [1010, 1100, 950, 910],
+      "balanced total outline: higher in 1 (0 strong), lower in 2 (0 strong)",
+    ),
+  )
+
+  expect single_spaced(report(one_against_two(sums))).has(line)
+}
+
+test "the verdicts agree with a plain count" (rows: Rows) {
+  pairs = set_of(rows, [])
+  lines = single_spaced(report(pairs))
+  for measure in Measure.all {
+    // Each is the value with more dots, over the value with fewer.
+    ratios = pairs.filter_map(pair => {
+      (left, right) = (F64(try pair.left.value(measure)), F64(try pair.right.value(measure)))
+      extra_dots = pair.left.dots.size - pair.right.dots.size
+      if extra_dots > 0 { left / right } else if extra_dots < 0 { right / left } else { none }
+    })
+
+    [higher, strongly_higher] = arrays.map([1.01, 1.1], limit => ratios.count(r => r > limit))
+    [lower, strongly_lower] = arrays.map([1.01, 1.1], limit => ratios.count(r => 1.0 / r > limit))
+    is_even = [(higher, lower), (strongly_higher, strongly_lower)].all(
+      ((a, b)) => a == b or ((a - b).abs() == 1 and a * b > 0)
+    )
+    word = if is_even { "balanced" } else { "UNBALANCED" }
+    counts =
+      "higher in {higher} ({strongly_higher} strong), lower in {lower} ({strongly_lower} strong)"
+    expect lines.has("{word} {measure.label}: {counts}")
+  }
 }

@@ -39,7 +39,7 @@ pub fn show(edit app: App) {
 fn reading_dialog(edit app: App, title: Str, text: Str) {
   lines = text.lines()
   ui.dialog(title, title, width: :fixed(80), height: :fill, () => {
-    ui.scroll_list("lines", lines.size, index => ui.label(lines[index]))
+    ui.scroll_list("lines", lines.size, index => ui.text(lines[index]))
     ui.label("arrows scroll  esc close", style: muted)
     if ui.is_pressed(:escape) or ui.is_pressed(:char('q')) { app.dialog = none }
   })

@@ -1,7 +1,7 @@
 // A Session runs the view with no terminal.
 import ./pair { Pair }
 import ./panel { Panel }
-import ./samples { generated_panel, panel_of, row_of }
+import ./samples { generated_panel, one_against_two, panel_of, row_of }
 
 const up = "\x1b[A"
 const down = "\x1b[B"
@@ -267,6 +267,17 @@ test "the report can be read to its end, and closed" {
   expect after([], "r").1.contains("FLAG total area: higher with more dots in 1 of 1")
   expect after([], "r\x1b[F").1.contains("the average gap to the nearest dot, edge to edge")
   expect not after([], "r{each("q", "\x1b")}").1.contains("Report")
+}
+
+// The words on the screen, without the borders or the line breaks.
+fn prose(screen: Str) -> Text { screen.words().filter(word => word.is_ascii()).join(" ") }
+
+test "a verdict that's too long for the screen is wrapped, and not cut off" {
+  pairs = one_against_two(List.filled(30, 1200) + List.filled(18, 800))
+  (_, screen) = after(pairs, "r")
+  expect prose(screen)
+    .contains("UNBALANCED total outline: higher in 30 (30 strong), lower in 18 (18 strong)")
+  expect screen.contains("│   total area             0         48          0          0")
 }
 
 test "all of the help fits on the screen" {
