@@ -9,6 +9,7 @@ import ./measure { Measure, amount_text }
 import ./pair { Pair, Side, is_within_one_percent }
 import ./picture
 import ./report { report }
+import ./verdict { is_balanced }
 
 const muted = Style { dim: true }
 const accent = Style { color: :cyan, bold: true }
@@ -102,7 +103,7 @@ fn measures(app: App) {
   }
 
   table_row("apart", measure => status_cell(pair, measure))
-  table_row("set", measure => flag_cell(app.pairs, measure))
+  table_row("set", measure => set_cell(app.pairs, measure))
 }
 
 fn status_cell(pair: Pair, measure: Measure) -> (Text, Style) {
@@ -118,7 +119,7 @@ fn status_cell(pair: Pair, measure: Measure) -> (Text, Style) {
 }
 
 // A measure that's matched in every pair can still lean one way, which is a milder fault.
-fn flag_cell(pairs: [Pair], measure: Measure) -> (Text, Style) {
+fn set_cell(pairs: [Pair], measure: Measure) -> (Text, Style) {
   claim result.0.starts_with("FLAG")
     == (always_finds_larger(pairs, measure, :higher) or always_finds_larger(pairs, measure, :lower))
 
@@ -129,9 +130,22 @@ fn flag_cell(pairs: [Pair], measure: Measure) -> (Text, Style) {
     }
   }
 
-  lean = cue.flag(pairs, measure) else return ("no flag", muted)
+  // Without a flag, it gives the verdict.
+  claim if not result.0.starts_with("FLAG") {
+    if is_balanced(pairs, measure) {
+      result.0 == "balanced"
+    } else {
+      result.0 == "UNBALANCED" and result.1 == warning
+    }
+  }
+
+  lean = cue.flag(pairs, measure) else return verdict_cell(pairs, measure)
   is_slight = pairs.all(pair => cue.lean(pair, measure) is none or pair.status(measure) == :matched)
   if is_slight { ("FLAG: slight", caution) } else { ("FLAG: {lean.name}", warning) }
+}
+
+fn verdict_cell(pairs: [Pair], measure: Measure) -> (Text, Style) {
+  if verdict.tally(pairs, measure).is_even() { ("balanced", good) } else { ("UNBALANCED", warning) }
 }
 
 fn table_row(title: Str, cell: fn(Measure) -> (Text, Style)) {

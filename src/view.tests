@@ -177,7 +177,19 @@ test "the flags are for the whole set, and follow each edit" {
   ]
   expect table_words(after(pairs, "").1, "set")
     == "set FLAG: lower FLAG: higher FLAG: higher FLAG: higher FLAG: lower"
-  expect table_words(after(pairs, "]>").1, "set").starts_with("set no flag FLAG: higher")
+  expect table_words(after(pairs, "]>").1, "set").starts_with("set UNBALANCED FLAG: higher")
+}
+
+test "a measure with no flag shows its verdict, which follows each edit" {
+  pairs = one_against_two([1101, 1100, 950, 900])
+  (typed, outline) = each(
+    ("", "balanced"),
+    ("[\t.f{"+".repeat(10)}", "UNBALANCED"),
+    ("[\t.f{"+".repeat(10)}].{"-".repeat(91)}", "balanced"),
+  )
+
+  expect table_words(after(pairs, typed).1, "set")
+    == "set FLAG: lower {outline} balanced FLAG: higher FLAG: lower"
 }
 
 test "any one of many pairs clears a flag, on the screen and in its report" {
