@@ -14,7 +14,7 @@ spec fn is_no_further_apart(before: Pair, after: Pair, measure: Measure) -> Bool
 }
 
 // The measure has moved by no more than 0.1%.
-spec fn is_kept(before: Panel, after: Panel, measure: Measure) -> Bool {
+pub spec fn is_kept(before: Panel, after: Panel, measure: Measure) -> Bool {
   if before.value(measure) is some(was) {
     after.value(measure) is some(now) and 999 * was <= 1000 * now <= 1001 * was
   }
@@ -59,7 +59,7 @@ pub fn adjusted(pair: Pair, side: Side, measure: Measure, locked: Measure? = non
 }
 
 // Returns none if the panel lacks the measure, so that there's nothing to keep.
-fn lock_on(pair: Pair, side: Side, measure: Measure) -> Lock? {
+pub fn lock_on(pair: Pair, side: Side, measure: Measure) -> Lock? {
   value = try pair.panel(side).value(measure)
   Lock { measure, value, partner: pair.panel(side.other()).value(measure) }
 }

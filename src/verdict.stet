@@ -81,3 +81,10 @@ pub fn Tally.excess(self) -> Int {
 fn surplus(a: Size, b: Size) -> Int {
   if min(a, b) == 0 { max(a, b) } else { max((a - b).abs() - 1, 0) }
 }
+
+// The measures that aren't balanced, in their numbered order.
+pub fn unbalanced(pairs: [Pair]) -> List<Measure> {
+  claim every measure: Measure { result.has(measure) == not is_balanced(pairs, measure) }
+
+  Measure.all.filter(measure => not tally(pairs, measure).is_even())
+}
