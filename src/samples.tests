@@ -3,6 +3,7 @@ import random
 import ./dot { Dot }
 import ./pair { Pair }
 import ./panel { Panel }
+import ./scatter { scattered_pair }
 
 // Makes a panel from (x, y, radius) in hundredths.
 pub fn panel_of(dots: [(Int, Int, Int)]) -> Panel {
@@ -46,4 +47,14 @@ pub fn one_against_two(sums: [Int]) -> List<Pair> {
     left: panel_of([(5000, 5000, 1000)]),
     right: panel_of([(3000, 5000, 500), (7000, 5000, sum - 500)]),
   })
+}
+
+// Makes newly scattered pairs with these numbers of dots.
+pub fn scattered_set(numbers: [(Int, Int)], seed: Int) -> List<Pair> {
+  var rng = random.new(seed), pairs = List<Pair>()
+  for (left, right) in numbers {
+    pairs.push(scattered_pair(Size(left), Size(right), edit rng) else panic("they fit"))
+  }
+
+  pairs
 }
