@@ -49,7 +49,12 @@ pub fn tilt(pair: Pair, measure: Measure) -> Tilt {
 }
 
 // The strong leans are among the higher and the lower ones.
-pub data Tally { higher: Size, lower: Size, strongly_higher: Size, strongly_lower: Size }
+pub data Tally {
+  higher: Size = 0,
+  lower: Size = 0,
+  strongly_higher: Size = 0,
+  strongly_lower: Size = 0,
+}
 
 pub fn tally(pairs: [Pair], measure: Measure) -> Tally {
   claim result.higher == pairs.count(pair => leans(pair, measure, :higher))
@@ -58,7 +63,7 @@ pub fn tally(pairs: [Pair], measure: Measure) -> Tally {
   claim result.strongly_lower == pairs.count(pair => leans_strongly(pair, measure, :lower))
   claim result.is_even() == is_balanced(pairs, measure)
 
-  var counts = Tally { higher: 0, lower: 0, strongly_higher: 0, strongly_lower: 0 }
+  var counts = Tally {}
   for pair in pairs { counts.add(tilt(pair, measure), 1) }
   counts
 }
