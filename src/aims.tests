@@ -6,7 +6,7 @@ import ./verdict { Tilt, tilt }
 // How total area, total outline and dot size lean after each shift.
 fn tilts_after_shifts(pair: Pair) -> List<List<Tilt>> {
   shifts(pair, none).map(shift => {
-    var effort = Effort { limit: 1_000_000 }
+    var effort = Effort.new(1_000_000)
     version = reshaped(pair, Aim { shift }, none, edit effort) else panic("the dots fit")
     by_size.map(measure => tilt(version, measure))
   })

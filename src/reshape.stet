@@ -14,10 +14,17 @@ pub data Aim {
   band: F64? = none,
 }
 
-// Work is counted as `Draft.turned` counts it, and no knob is turned once it reaches the limit.
-pub data Effort { spent: Int = 0, limit: Int }
+// No knob is turned once the work reaches its limit, or the time is up. Work is counted as
+// `Draft.turned` counts it, so that a result can be repeated. The deadline is for a slow machine,
+// and for a picture such as a ring, whose band takes far longer than is counted.
+pub data Effort { spent: Int = 0, limit: Int, deadline: MonotonicTime }
 
-pub fn Effort.is_used_up(self) -> Bool { @spent >= @limit }
+// This leaves a second to choose among what was found.
+const max_time = 9s
+
+pub fn Effort.new(limit: Int) -> Effort { Effort { limit, deadline: Clock.monotonic() + max_time } }
+
+pub fn Effort.is_used_up(self) -> Bool { @spent >= @limit or Clock.monotonic() >= @deadline }
 
 // In a small panel, most of the time goes on the band, and not on pairs of dots.
 const work_per_dot = 600

@@ -1,8 +1,9 @@
+import tasks
 import ./fair { allows }
 import ./samples { panel_of, row_of, scattered_set }
 
 fn after(pair: Pair, aim: Aim, locked: Measure? = none) -> Pair {
-  var effort = Effort { limit: 100_000_000 }
+  var effort = Effort.new(100_000_000)
   result = reshaped(pair, aim, locked, edit effort) else panic("the aim suits the pair")
   expect allows(pair, result, locked)
   result
@@ -46,8 +47,10 @@ test "a match that was asked for is brought back too" {
   expect after(matched, Aim { shift: -0.8, spacing: -0.14 }).status(:band) == :matched
 }
 
-test "nothing is turned once the effort is used up" {
-  var effort = Effort { limit: 0 }
+test "nothing is turned once the work or the time is used up" {
+  (limit, wait) = each((0, 0s), (100_000_000, 10s))
+  var effort = Effort.new(limit)
+  _ = tasks.sleep(wait)
   pair = scattered_set([(8, 16)], 1)[0]
   expect reshaped(pair, Aim { band: 0.0 }, none, edit effort) == pair and effort.spent == 0
 }
