@@ -1,11 +1,14 @@
-// The state of the editor, and what the researcher can do to it. There are no ports here.
+// The state of the editor, and what the researcher can do to it. It touches no file or screen.
 import random { Rng }
 import ./adjust { adjusted, is_fair_adjustment }
+import ./balance { balanced }
 import ./dot { Coordinate, Dot, dot_at, hundredths, min_radius, panel_size }
+import ./fair { is_fair_gain }
 import ./measure { Measure }
 import ./pair { Pair, Side, is_within_one_percent }
 import ./panel { Misfit, Panel }
 import ./scatter { scattered_pair }
+import ./verdict { is_balanced, unbalanced }
 
 table Steps | move: Int | resize: Int {
   coarse    | 250       | 25
@@ -20,8 +23,8 @@ const welcome = "Arrows move, Space places a dot, + and - resize it, and Tab cha
 // The answer to the last key.
 pub data Notice { text: Text = "", is_warning: Bool = false }
 
-// What has to be done to a pair to undo an edit.
-type Undo = restore(Size, Pair) | remove(Size) | insert(Size, Pair)
+// What has to be done to the pairs to undo an edit.
+type Undo = restore(Size, Pair) | remove(Size) | insert(Size, Pair) | restore_all(List<Pair>)
 
 // A dot's whole journey is one step of undo, so only its first move is recorded.
 type Hand = empty | lifted | moving
@@ -206,7 +209,7 @@ fn App.remove_pair(edit self, index: Size) {
   _ = @pairs.remove(index)
 }
 
-// Undoes the last edit, and goes to the pair that it was made in.
+// Undoes the last edit, and goes to the pair that it was made in, unless it was made in them all.
 pub fn App.undo(edit self) {
   last = @history.pop() else return @warn("There's nothing to undo.")
   match last.value {
@@ -216,6 +219,7 @@ pub fn App.undo(edit self) {
       @pairs.insert(index, pair)
       @current = index
     }
+    :restore_all(pairs) => @pairs = pairs
   }
 
   @hand = :empty
@@ -306,4 +310,56 @@ fn outcome(before: Pair, after: Pair, target: Measure, locked: Measure?) -> Noti
   }
 
   Notice { text: "NOT REACHED: {target.label}{lock}.{apart}{cost} {advice}", is_warning: true }
+}
+
+// The set is as it was, with no new step of undo. Or it has had a fair gain, which is one step.
+pub spec fn balances_fairly(before: App, after: App) -> Bool {
+  after.current == before.current
+    and if after.pairs == before.pairs {
+      after.history.size == before.history.size
+    } else {
+      is_fair_gain(before.pairs, after.pairs, before.locked)
+        and after.history.size == before.history.size + 1
+        and after.history[before.history.size].value is :restore_all(pairs)
+        and pairs == before.pairs
+    }
+}
+
+// The notice begins with the truth about the whole set, and a miss is a warning.
+pub spec fn tells_verdict(notice: Notice, pairs: [Pair]) -> Bool {
+  if every measure: Measure { is_balanced(pairs, measure) } {
+    notice.text.starts_with("Balanced")
+  } else {
+    notice.text.starts_with("NOT REACHED") and notice.is_warning
+  }
+}
+
+// Adjusts the whole set toward balance on all five measures.
+pub fn App.balance_set(edit self) {
+  claim balances_fairly(old self, self) and @locked == old @locked
+  claim tells_verdict(@notice, @pairs)
+
+  pairs = balanced(@pairs, @locked)
+  has_changed = pairs != @pairs
+  if has_changed {
+    before = replace(edit @pairs, pairs)
+    @record(:restore_all(before))
+  }
+
+  @hand = :empty
+  @notice = balance_outcome(@pairs, has_changed)
+}
+
+// The names come first, so that all five fit on one line. No other measure is named.
+fn balance_outcome(pairs: [Pair], has_changed: Bool) -> Notice {
+  claim tells_verdict(result, pairs)
+
+  missed = unbalanced(pairs)
+  ending = if has_changed { "Press u to undo." } else { "No dot has changed." }
+  if missed.is_empty() {
+    return Notice { text: "Balanced on all five measures. {ending}" }
+  }
+
+  names = missed.map(measure => measure.label).join(", ")
+  Notice { text: "NOT REACHED: {names} still unbalanced. {ending}", is_warning: true }
 }

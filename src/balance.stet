@@ -37,7 +37,7 @@ fn searched(pairs: [Pair], locked: Measure?) -> List<Pair> {
     }
 
     has_every_size = menus.all(menu => menu.aims.has_tried_every_size())
-    hoped = if has_every_size { best_hope(options, kept, locked) } else { kept + uneven }
+    hoped = if has_every_size { best_hope(options, kept, locked) } else { copy kept + copy uneven }
 
     if balancing(options, hoped) is some(picks) { return picked(menus, picks) }
     allowance *= 3

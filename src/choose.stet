@@ -90,7 +90,7 @@ pub fn preferred(
 ) -> (List<Measure>, List<Size>) {
   var reached = copy kept, picks = List.filled(menus.size, Size(0))
   for measure in others {
-    picks = balancing(menus, reached + [measure]) else continue
+    picks = balancing(menus, copy reached + [measure]) else continue
     reached.push(measure)
   }
 

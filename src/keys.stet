@@ -1,7 +1,7 @@
 // What each key does on the main screen, apart from e, which main.stet takes since it writes files.
 import extra/term_ui as ui
 import extra/tui { Key }
-import ./app { App, Notice, adjusts_fairly, tells_outcome }
+import ./app { App, Notice, adjusts_fairly, balances_fairly, tells_outcome, tells_verdict }
 import ./measure { Measure }
 
 pub const help = """
@@ -14,6 +14,7 @@ pub const help = """
   1-5     pick a measure
   m       adjust this panel until that measure matches the other panel
   l       lock that measure, so that matching another won't change it
+  b       balance the whole set on all five, keeping your lock and matches
 
   n       new pair                   ] [     next pair, previous
   D       delete the pair            r       read the report
@@ -21,7 +22,9 @@ pub const help = """
 
   FLAG means that in every pair, the panel with more dots is higher in
   that measure, or in every pair it's lower. It's slight if every one of
-  those pairs is within 1%, and so counts as matched.
+  those pairs is within 1%, and so counts as matched. A measure is balanced
+  if unmatched pairs lean higher as often as lower, and so do those over
+  10% apart, or else UNBALANCED. Counts may be one apart if neither is 0.
   """
 
 // Returns false if the key means nothing.
@@ -30,14 +33,18 @@ pub fn press(edit app: App, key: Key) -> Bool {
     adjusts_fairly(old app, app) and tells_outcome(app.notice, app.pair(), old app.target)
   }
 
+  claim if key is :char('b') {
+    balances_fairly(old app, app) and tells_verdict(app.notice, app.pairs)
+  }
+
   // Only l changes the lock. It locks the chosen measure, or unlocks it.
   claim if key is not :char('l') { app.locked == old app.locked }
   claim if key is :char('l') {
     if old app.locked == app.target { app.locked is none } else { app.locked == app.target }
   }
 
-  // Only deleting and undoing can reach a pair that isn't on the screen.
-  claim if key is not :char('D' | 'u') {
+  // Only deleting, balancing and undoing can reach a pair that isn't on the screen.
+  claim if key is not :char('D' | 'b' | 'u') {
     app.pairs.size == (old app.pairs).size and every i in 0..app.pairs.size {
       i == old app.current or app.pairs[i] == (old app.pairs)[i]
     }
@@ -63,6 +70,7 @@ pub fn press(edit app: App, key: Key) -> Bool {
     :char(digit) if measure_for(digit) is some(measure) => app.target = measure
     :char('l') => app.toggle_lock()
     :char('m') => app.match_target()
+    :char('b') => app.balance_set()
     :char('n') => app.ask_for_numbers()
     :char(']') | :page_down => app.turn_page(1)
     :char('[') | :page_up => app.turn_page(-1)

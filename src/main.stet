@@ -56,7 +56,7 @@ fn Work.autosave(edit self, path: Path) {
 
   // Searches hold up the timer, and a run of them can outlast `time_to_stop`.
   ui.intercept_keys(event => {
-    if event is :key(:char('m'), :plain) { @save_or_warn(path) }
+    if event is :key(:char('m' | 'b'), :plain) { @save_or_warn(path) }
     false
   })
 }

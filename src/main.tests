@@ -6,6 +6,7 @@ import tasks
 import unix { FakeTerminal }
 import ./report { coordinates, report }
 import ./samples { row_of }
+import ./verdict
 
 with Env = FakeEnv { vars: Map(), arguments: ["study"] },
   Fs, Disk, FileInfo, FileControl = FakeDisk.new(),
@@ -95,10 +96,30 @@ test "any kind of edit is on the disk before a search starts" {
   start = [Pair { left: row_of(2, 300), right: row_of(3, 300) }]
   io.make_folders("study")
   folder.save("study", start)
-  Stdin.after(1s, each(" ", ".x", ".+", ">", ".\r\x1b[A", "D", "n2 3\r", "m") + "4m")
+  Stdin.after(1s, each(" ", ".x", ".+", ">", ".\r\x1b[A", "D", "n2 3\r", "m") + each("4m", "b"))
   while_it_runs(() => {
     _ = tasks.sleep(1001ms)
     expect folder.load("study") != start
+  })
+}
+
+test "what's on the disk as b starts is the set before it, and the result follows" {
+  sim.set_max_delay(0ms)
+  Stdin.after(1s, "n16 8\rb")
+  while_it_runs(() => {
+    _ = tasks.sleep(1001ms)
+    expect saved_counts() == [(8, 16), (16, 8)] and verdict.unbalanced(folder.load("study")) != []
+    _ = tasks.sleep(1s)
+    expect verdict.unbalanced(folder.load("study")) == []
+  })
+}
+
+test "a balanced set is on the disk before the next search starts" {
+  sim.set_max_delay(0ms)
+  Stdin.after(1s, "n16 8\rbm")
+  while_it_runs(() => {
+    _ = tasks.sleep(1001ms)
+    expect verdict.unbalanced(folder.load("study")) == []
   })
 }
 

@@ -232,6 +232,7 @@ const editing_keys = [
   "5",
   "l",
   "m",
+  "b",
   "n2 3\r",
   ".\r{up}",
   ".+",
@@ -248,7 +249,7 @@ test "whatever is typed, undo leads back to the start" (choices: Choices) {
 test "whatever came before, u takes back just the last edit" (choices: Choices, last: u8) {
   start = [Pair { left: row_of(2, 300), right: row_of(3, 200) }]
   typed = choices.map(choice => editing_keys[choice % editing_keys.size]).join("")
-  edits = [" ", ".x", ".+", ">", "m", "D", "n2 3\r", ".\r{up}{up}"]
+  edits = [" ", ".x", ".+", ">", "m", "b", "D", "n2 3\r", ".\r{up}{up}"]
   edited = typed + edits[last % edits.size]
   before = after(start, typed).0.pairs
   if after(start, edited).0.pairs != before { expect after(start, edited + "u").0.pairs == before }
@@ -306,3 +307,69 @@ test "a flag on a measure that's matched in every pair is called slight" {
 }
 
 test "the first screen says how to edit" { expect after([], "").1.contains("Space places a dot") }
+
+// Adds eleven pairs to the first, for six of 8 and 16 and six of 16 and 8.
+const twelve_pairs = "n8 16\r".repeat(5) + "n16 8\r".repeat(6)
+
+fn report_lines(app: App, start: Str) -> List<Text> {
+  report(app.pairs).lines().map(line => "{line.trim()}").filter(line => line.starts_with(start))
+}
+
+test "b balances twelve new pairs, a second changes nothing, and one u takes it all back" {
+  (before, _) = after([], twelve_pairs)
+  expect report_lines(before, "UNBALANCED total area")
+    == ["UNBALANCED total area: higher in 12 (12 strong), lower in 0 (0 strong)"]
+
+  (once, screen) = after([], twelve_pairs + "b")
+  expect screen.contains("Balanced on all five measures. Press u to undo.")
+  expect table_words(screen, "set") == "set" + " balanced".repeat(5)
+  expect report_lines(once, "balanced").size == 5 and not once.notice.is_warning
+  expect once.pairs.all(pair => (pair.left.dots + pair.right.dots).all(dot => dot.radius >= 100))
+
+  (twice, _) = after([], twelve_pairs + "bb")
+  expect twice.pairs == once.pairs and twice.notice.text.starts_with("Balanced")
+  expect after([], twelve_pairs + "bbu").0.pairs == before.pairs
+}
+
+test "neither b nor its undo turns the page" {
+  (typed, shown) = each(("b", 2), ("bu", 2), ("b]u", 3))
+  expect after([], "n8 16\rn4 8\rn6 3\r[{typed}").1.contains("Pair {shown + 1} of 4")
+}
+
+test "with dot size locked, b names just the measures that it couldn't balance" {
+  (app, screen) = after([], twelve_pairs + "5lb")
+  expect screen.contains(
+    "NOT REACHED: total area, total outline still unbalanced. Press u to undo."
+  )
+  expect app.notice.is_warning and app.locked == :size
+  expect app.pairs.all(pair => pair.status(:size) == :matched)
+}
+
+test "b keeps the matches that were asked for, and asks for none" {
+  (app, screen) = after([], twelve_pairs + "]m".repeat(4) + "b")
+  expect screen.contains("NOT REACHED: total outline, dot size still unbalanced.")
+  expect app.pairs[..4].all(pair => pair.status(:area) == :matched and pair.asked == [:area])
+  expect app.pairs[4..].all(pair => pair.asked == []) and report_lines(app, "NOT REACHED") == []
+}
+
+test "the starting pair can't be balanced alone" {
+  (_, screen) = after([], "b")
+  expect screen.contains("NOT REACHED: total area, total outline")
+  expect table_words(screen, "set").starts_with("set FLAG: higher")
+  expect table_words(screen, "set").ends_with(" balanced")
+}
+
+test "if b gains nothing it isn't a step of undo, and all five names can be read" {
+  // The empty panels decide three measures, the match decides dot size, and spacing is locked.
+  pairs = [Pair { left: row_of(2, 400), right: row_of(8, 200), asked: [:area] }]
+    + List.filled(3, Pair { left: Panel.empty(), right: row_of(3, 300) })
+  (app, screen) = after(pairs, "3lb")
+  expect screen.contains("NOT REACHED: total area, total outline, spacing, band area, dot size")
+  expect prose(screen).contains("still unbalanced. No dot has changed.") and app.pairs == pairs
+  expect after(pairs, "3lbu").1.contains("There's nothing to undo.")
+}
+
+test "a dot that's being carried is put down by b, and its move is undone separately" {
+  (moved, _) = after([], "n16 8\r.\rf{up}")
+  expect after([], "n16 8\r.\rf{up}b{up}u").0.pairs == moved.pairs
+}
