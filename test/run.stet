@@ -1,8 +1,9 @@
 // Types into the built program, PROGRAM, on a terminal of its own, and checks what it draws.
 //
-// It covers one short session, and the most crowded panel that there's room for.
+// It covers one short session, the most crowded panel that there's room for, and how long b takes.
 import exec
 import io
+import math { tau }
 import settings
 import tasks
 import extra/tui
@@ -42,6 +43,13 @@ fn Window.expect_exit(edit self, keys: Str, expected: Int) {
   if not (exec.wait_for_end(@child) is :exited(code) and code == expected) {
     panic("it didn't exit with {expected}")
   }
+}
+
+fn Window.expect_balancing(edit self, text: Str) {
+  start = Clock.monotonic()
+  @press("b", text)
+  taken = Clock.monotonic() - start
+  if taken > 13s { panic("b took {taken}") }
 }
 
 fn expect_dots(count: Int) {
@@ -87,6 +95,7 @@ fn fullest_panel() {
   var window = Window.open()
   window.press("", "4,940 dots")
   window.press("m", "NOT REACHED: total area.")
+  window.expect_balancing("NOT REACHED: total area, ")
   window.press("e", "Exported")
   window.expect_exit("q", 0)
   expect_dots(4940 + 2470)
@@ -106,8 +115,41 @@ fn edit_before_searches() {
   panic("the edit wasn't saved before the searches")
 }
 
+// The most pairs, with the most dots, that b promises to balance.
+fn largest_promised_set() {
+  io.remove("study/set.json")
+  var window = Window.open()
+  window.press("", "Pair 1 of 1")
+  window.press("n32 31\rn8 32\r".repeat(23) + "n32 16\r", "Pair 48 of 48")
+  window.expect_balancing("Balanced")
+  window.expect_exit("q", 0)
+}
+
+fn ring(count: Size) -> Text {
+  dots = List.filled_by(count, i => {
+    angle = tau * F64(i) / F64(count)
+    (x, y) = (5000.0 + 4500.0 * angle.cos(), 5000.0 + 4500.0 * angle.sin())
+    "\{\"x\":{x.round()},\"y\":{y.round()},\"radius\":50}"
+  })
+
+  dots.join(",")
+}
+
+// The band touches every dot of a ring, so it's slow to measure, and only the clock stops b in
+// time.
+fn slowest_set() {
+  pairs = List.filled(47, "\{\"left\":[{ring(170)}],\"right\":[{ring(100)}]}")
+  io.save("study/set.json", "\{\"pairs\":[{pairs.join(",")}]}")
+  var window = Window.open()
+  window.press("4l", "Locked band area")
+  window.expect_balancing("NOT REACHED")
+  window.expect_exit("q", 0)
+}
+
 fn main() {
   short_session()
+  largest_promised_set()
+  slowest_set()
   fullest_panel()
   edit_before_searches()
 }
