@@ -197,7 +197,12 @@ fn report_lines(pairs: [Pair]) -> List<Text> {
     any line in lines { unindented(line) == entry }
   }
 
+  prove every entry in judged {
+    any line in lines { unindented(line) == entry }
+  }
+
   proof alarms_carry_over(flagged, missed, shown, pairs)
+  proof verdicts_carry_over(judged, shown, pairs)
   lines
 }
 
@@ -205,6 +210,11 @@ proof fn alarms_carry_over(flagged: [[u8]], missed: [[u8]], lines: [[u8]], pairs
   require has_every_flag(flagged, pairs), every line in flagged { lines.has(line) }
   require has_every_miss(missed, pairs), every line in missed { lines.has(line) }
   claim has_every_flag(lines, pairs) and has_every_miss(lines, pairs)
+}
+
+proof fn verdicts_carry_over(judged: [[u8]], lines: [[u8]], pairs: [Pair]) {
+  require has_every_verdict(judged, pairs), every line in judged { lines.has(line) }
+  claim has_every_verdict(lines, pairs)
 }
 
 fn figures(pairs: [Pair]) -> List<Text> {
