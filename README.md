@@ -2,7 +2,8 @@
 
 A full-screen terminal program for arranging pairs of dot pictures for infant number studies. You place and
 resize dots, ask it to match one measure while another is locked, and export the coordinates with a report. It
-flags any measure that would let a baby find the larger number without noticing number.
+flags any measure that would let a baby find the larger number without noticing number, and one key
+balances the whole set.
 
 ## Running it
 
@@ -18,7 +19,8 @@ A new set starts with 8 dots against 16, all one size. Try this:
 2. Press `4` `m`. Band area is matched too, while total area holds.
 3. Press `5` `m`. Dot size can't match while total area does, so it says NOT REACHED. Press `u` to take that back.
 4. Press `n`, type `16 8` and press `Enter` for a second pair. Dot size is equal in it, so that flag clears.
-5. Press `e`, and then `q`. The folder now has `coordinates.csv` and `report.txt`.
+5. Press `n`, type `8 16` and press `Enter` for a third. Press `1` `l` to unlock total area, and `b` to balance the set.
+6. Press `e`, and then `q`. The folder now has `coordinates.csv` and `report.txt`.
 
 | Keys | What they do |
 |-|-|
@@ -31,6 +33,7 @@ A new set starts with 8 dots against 16, all one size. Try this:
 | `1` to `5` | Pick a measure |
 | `m` | Adjust the current panel until that measure matches the other panel's |
 | `l` | Lock that measure, or unlock it |
+| `b` | Adjust the whole set toward balance on all five measures |
 | `n`, `D`, `]` `[` | Add a pair, delete one, and go to the next or the one before |
 | `u` | Undo |
 | `r`, `e` | Read the report, or export it with the coordinates |
@@ -50,25 +53,50 @@ left corner.
 | dot size | The average area of one dot |
 
 Two values **match** if the higher is at most 1% above the lower. A measure is **flagged** if the panel with more
-dots is higher in it in every pair, or lower in every pair. A pair such as 8 and 16 can't match on all five, so mix pairs that
-lean different ways until the `set` row has no flags.
+dots is higher in it in every pair, or lower in every pair. A pair such as 8 and 16 can't match on all five, so a set
+needs pairs that lean different ways.
 
 Values are compared to four decimal places and shown to two, so two that look the same can still raise a flag.
 
+## Balance
+
+A set with no flags can still give the answer away in eleven pairs of twelve, so each measure also gets a verdict.
+
+- A pair **leans** higher or lower as its panel with more dots does. It doesn't lean if the measure is matched, a panel
+  lacks it, or the numbers are equal. A lean is **strong** if the higher value is more than 10% above the lower.
+- Two counts are **even** if they're equal, or one apart with neither zero.
+- A measure is **balanced** if its higher and lower leans are even, and its strong ones are even too.
+
+The `set` row says "balanced" or "UNBALANCED" wherever there's no flag. The report has a line for every measure:
+
+    UNBALANCED total outline: higher in 2 (1 strong), lower in 2 (0 strong)
+
+**`b`** moves and resizes dots in any pair whose numbers differ, until all five measures are balanced. It resizes a
+panel's dots all alike, and shrinks none below a radius of 1.00. It keeps your lock, the matches that you asked for and
+have, and every measure that's already balanced. Where it must choose among the others, it prefers them in their
+numbered order, and says NOT REACHED with the names of those that are left. If it can't balance one more, no dot
+changes. Otherwise one `u` takes all of it back. It usually takes under a second, and gives up after about ten.
+
+**Matching total area in many pairs keeps dot size unbalanced.** If 16 dots cover the same area as 8, they're half the
+size, so each such pair leans strongly lower in dot size. Only a pair whose more numerous dots are the larger ones can
+offset that, and it leans higher in total area. That in turn takes a pair that's lower in total area, and so lower in
+dot size again. With more than two such matches, the counts can't be even in both, and `b` prefers total area.
+Total outline is caught in the same way. To balance all five, press `b` without matching total area first.
+
 ## What the lock holds
 
-- **The 0.1% is for each press of `m`, and can add up.** The lock doesn't remember the value at which you set it.
-  In trials, 100 presses have moved it by up to 0.2% with 4 to 16 dots, and by 0.75% with two. The rule alone would
+- **The 0.1% is for each press of `m` or `b`, and can add up.** The lock doesn't remember the value at which you set it.
+  In trials, 100 presses of `m` have moved it by up to 0.2% with 4 to 16 dots, and by 0.75% with two. The rule alone would
   allow about 10%.
-- **A locked measure that's matched stays matched,** however often you press `m`, on either panel. So match it first.
-  If you then adjust only one panel, it stays within 1% of the other's value, which doesn't move. If you adjust
+- **A locked measure that's matched stays matched,** however often you press `m` or `b`. So match it first.
+  If you then adjust only one panel with `m`, it stays within 1% of the other's value, which doesn't move. If you adjust
   both, the two can drift together.
 - Matching the locked measure itself moves it as far as that takes. Edits by hand and undo ignore the lock.
 
 ## What you can rely on
 
-The proofs are about calls that finish. They don't rule out a crash. Those about matches, flags and the lock are about
-the values as rounded to four places.
+The proofs are about calls that finish. They don't rule out a crash. Those about matches, flags, balance and the lock
+are about the values as rounded to four places.
 
 **Proved:**
 - **Measures.** A panel's values are always those of the dots that it has now. Total area, total outline and dot size
@@ -76,13 +104,19 @@ the values as rounded to four places.
   worked out in floats. Band area's geometry is only tested.
 - **The `m` key** keeps the number of dots, the other panel and every other pair, and never widens the difference between
   the two values. Its message begins with "Matched" if they're then within 1%, and otherwise with "NOT REACHED".
-- **The main screen's other keys.** Only `l` changes the lock, and only `D` and `u` can change a pair that isn't shown.
+- **The main screen's other keys.** Only `l` changes the lock, and only `b`, `D` and `u` can change a pair that isn't
+  shown.
 - **Statuses.** A measure is called "matched" exactly when its values are within 1%, and "NOT REACHED" exactly when
   they aren't and a match was asked for. That covers the word in a cell on the screen and in a row of the report.
   Putting it under the right pair is only tested.
 - **Flags.** A measure is flagged exactly when it picks out the larger number in every pair that has a larger number
   and has that measure in both panels, and there's at least one such pair. The screen's cell says "slight" only if
   all of those pairs are matched.
+- **Verdicts.** The report has a line for each measure that begins "balanced" if it is, and "UNBALANCED" if it isn't.
+  No line begins with the wrong one. The screen's cell says the same, unless it shows a flag.
+- **The `b` key's** message begins with "Balanced" if all five measures then are, and is otherwise a warning that begins
+  with "NOT REACHED". The pair on the screen stays the same one. If it changes the set, it records the old one as one
+  step of undo, and otherwise it records none.
 - **The report's text** has a FLAG line for every flagged measure, which says higher or lower, and a NOT REACHED line
   for every miss in every pair. No other line begins with those words. Its counts, values and percentages are only
   tested.
@@ -95,13 +129,21 @@ the values as rounded to four places.
 - No two dots touch and none is off its panel, whether they were placed, adjusted or read from a file.
 - In **one press** of `m` for another measure, a locked one moves by no more than 0.1% of what it was just before
   that press. If it was matched, it stays matched, through any number of presses. See "What the lock holds".
+- `b` changes the set only if that balances one more measure and unbalances none. Every panel keeps its number of dots,
+  and pairs whose numbers are equal don't change. A panel's new radii are within 0.02 of the old ones times one factor,
+  and none shrinks to under 1.00. The locked measure moves by 0.1% at most in every panel. No match that's locked or was
+  asked for is lost, and no request is added or forgotten.
 
 **Only tested:**
 - Band area, against hand-worked cases and a slow model.
 - That rounding to four places shifts no match or flag by more than about 0.02%, even for the smallest dots and gaps.
 - That the search finds a match. It's tested on the usual numbers from 2 to 32, and may miss a match that exists.
+- That `b` finds a balance, prefers the earlier measures, names those that are left and stops in time. With no lock or
+  matches, it's tested on 2 to 48 newly scattered pairs of 2 to 32 dots, where one number is at most four times the other
+  and two pairs at least have numbers that differ. Elsewhere it may miss a balance that exists. It's likeliest to miss
+  band area, in a lone pair or under a lock on spacing, when a panel has four dots or fewer.
 - That a lock's drift stays small. One layout is tested to stay within 0.2% over 100 presses.
-- The report's tallies, against a plain count, and the figures in each pair's table.
+- The report's tallies and the counts in its verdicts, against a plain count, and the figures in each pair's table.
 - That a key which you type reaches its action, editing by hand, undo, and the numbers of dots in a new pair.
 - That the screen draws the current pair's dots, and shows the right cells and messages.
 - That edits are saved within a second and before any search, that the set which was read is the one that's opened,
