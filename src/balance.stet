@@ -1,6 +1,5 @@
 // Balances a whole set. Each pair gets a menu of ways in which it could be reshaped, and the menus
 // grow until some choice from them is as good as can be hoped for, or the effort is used up.
-import arrays
 import ./aims { Aims, by_size }
 import ./choose { Option, balancing, preferred }
 import ./fair { allows, allows_set, is_fair_gain }
@@ -110,5 +109,5 @@ fn option(original: Pair, version: Pair) -> Option {
     (now - was) * (now - was)
   }))
 
-  Option { tilts: arrays.filled_by(i => tilt(version, Measure.all[i])), cost }
+  Option { tilts: Measure.all.map(measure => tilt(version, measure)), cost }
 }

@@ -5,7 +5,7 @@ import ./verdict { Tally, Tilt }
 
 // All that the choice needs to know of one version of a pair. `tilts` is in the measures' order,
 // and `cost` says how much the pair has been changed.
-pub data Option { tilts: [Tilt; 5], cost: F64 }
+pub data Option { tilts: List<Tilt>, cost: F64 }
 
 // Small menus leave the fewest ways, so they're given fresh starts up to this many options in all.
 const options_per_search = 4000

@@ -1,5 +1,3 @@
-import arrays
-
 // An option that leans these ways in total area and total outline, and is level in the rest.
 fn option(area: Tilt, outline: Tilt, cost: F64) -> Option {
   Option { tilts: [area, outline, :level, :level, :level], cost }
@@ -50,11 +48,11 @@ test "it finds a way that has been hidden among random options" {
   for _ in 0..200 {
     var menus = List<List<Option>>()
     for _ in 0..rng.between(1, 6) {
-      way = arrays.map([0; 5], _ => rng.below(5))
-      for tilts in [way, arrays.map(way, tilt => 4 - tilt)] {
-        ways = List.filled_by(12, _ => arrays.map([0; 5], _ => rng.below(5))) + [tilts]
+      way = List.filled_by(5, _ => rng.below(5))
+      for tilts in [way, way.map(tilt => 4 - tilt)] {
+        ways = List.filled_by(12, _ => List.filled_by(5, _ => rng.below(5))) + [tilts]
         menus.push(ways.map(each_way => Option {
-          tilts: arrays.map(each_way, tilt => Tilt.all[tilt]),
+          tilts: each_way.map(tilt => Tilt.all[tilt]),
           cost: rng.float(),
         }))
       }

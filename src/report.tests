@@ -1,4 +1,3 @@
-import arrays
 import csv
 import ./samples { generated_panel, one_against_two, panel_of, row_of }
 
@@ -204,8 +203,8 @@ test "the verdicts agree with a plain count" (rows: Rows) {
       if extra_dots > 0 { left / right } else if extra_dots < 0 { right / left } else { none }
     })
 
-    [higher, strongly_higher] = arrays.map([1.01, 1.1], limit => ratios.count(r => r > limit))
-    [lower, strongly_lower] = arrays.map([1.01, 1.1], limit => ratios.count(r => 1.0 / r > limit))
+    (higher, strongly_higher) = (ratios.count(r => r > 1.01), ratios.count(r => r > 1.1))
+    (lower, strongly_lower) = (ratios.count(r => 1.0 / r > 1.01), ratios.count(r => 1.0 / r > 1.1))
     is_even = [(higher, lower), (strongly_higher, strongly_lower)].all(
       ((a, b)) => a == b or ((a - b).abs() == 1 and a * b > 0)
     )
