@@ -1,9 +1,9 @@
 # Notes
 
 ## Open questions about the spec
-- **What if only one pair's numbers differ?** The ticket expects `b` to balance any 2 to 48 newly scattered pairs. But
-  pairs with equal numbers don't lean, so 8 and 16 beside 8 and 8 is no better than 8 and 16 alone, which can't be
-  balanced. `b` says NOT REACHED there. I take the promise to need two pairs whose numbers differ.
+- **What should `c` do if the slide would push a dot off the panel?** The ticket doesn't say, and rule 2 forbids it. I
+  have `c` move no dot and warn "No room", as other edits by hand do. It could instead slide as far as there's room for.
+  This happens to about one newly scattered panel of 8 in 60.
 
 ## Rules that must always hold
 1. Adjusting never adds or removes a dot.
@@ -17,6 +17,9 @@
 8. A measure or a set is called balanced exactly when it is.
 9. Balancing never adds or removes a dot, makes dots touch or pushes one off its panel.
 10. Balancing never costs me my lock, a match that I asked for, or a measure that was balanced.
+11. Centring keeps the picture's shape: the same dots, of the same sizes, the same distances apart.
+12. Centring changes no measure, and so no match, flag or verdict.
+13. A picture is only called centred if it is.
 
 ## Other rules that a user would notice
 - Two values match if the higher is at most 1% above the lower.
@@ -54,7 +57,15 @@
 - `b`'s message begins "Balanced" if all five measures are. Otherwise it's a warning that begins "NOT REACHED", and
   names the unbalanced measures and no others.
 - With no lock and no matches asked for, `b` balances 2 to 48 newly scattered pairs of 2 to 32 dots a panel, where one
-  number is at most four times the other. On any set it gives up after about ten seconds at most.
+  number is at most four times the other, so long as two pairs at least have numbers that differ. On any set it gives up
+  after about ten seconds at most.
+- A picture's centre is the average of its dots' centres, whatever their sizes. `c` slides all of the current panel's
+  dots alike, to bring it to 50, 50. The slides across and down are each rounded to the nearest hundredth, and an exact
+  half goes to the shorter slide. Nothing else centres a picture.
+- `c`'s message begins "Centred", even if the slide comes to nothing. On an empty panel, or if a dot would end up
+  within 0.5 of the edge or beyond it, it's a warning instead, and no dot moves.
+- `c` is an edit by hand, and one step of undo. A cursor that's on a dot keeps its place on that dot, and any other stays
+  where it is. A dot that's being carried is put down, even if there's no room to slide.
 - Earlier edits are saved before `m` or `b` starts.
 - There's one lock. It binds only `m` and `b`, and not edits by hand. Neither it nor the undo history is saved.
 - A new pair's dots are scattered at random. It's refused if they find no room, which happens at about 1,800.
