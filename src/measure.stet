@@ -59,9 +59,17 @@ pub fn Readings.of(dots: [Dot]) -> Readings {
     } else {
       rounded(nearest_gaps(dots).sum() / F64(dots.size) * F64(per_hundredth))
     },
-    band: rounded(band.area(band.around(dots))),
+    band: rounded(band.area(band.around(in_corner(dots)))),
     size: if dots.is_empty() { none } else { area_per(dots.size, squared_radii) },
   }
+}
+
+// Slides the dots until the least x and the least y are zero. The band's floats round differently
+// in different places, so it's measured here, and reads the same wherever the picture sits.
+fn in_corner(dots: [Dot]) -> List<Dot> {
+  leftmost = dots.min_by(dot => dot.x) else return []
+  topmost = dots.min_by(dot => dot.y) else return []
+  dots.map(dot => Dot { ..dot, x: dot.x - leftmost.x, y: dot.y - topmost.y })
 }
 
 // The area of circles whose squared radii have this sum, shared among `count`.

@@ -47,6 +47,16 @@ test "the order of the dots makes no difference" (seeds: [(u8, u8, u8)]) {
   expect Readings.of(dots) == Readings.of(dots.reversed())
 }
 
+test "where a picture sits makes no difference, even to a band area that's near a half" {
+  // Measured from the panel's corner, each of these rounds up in one place and down in the other.
+  (dots, slide) = each(
+    ([(4567, 4928, 315), (5433, 5072, 300)], -2000),
+    ([(2990, 3614, 326), (7010, 6386, 300)], 2000),
+  )
+
+  expect values(dots) == values(dots.map(((x, y, radius)) => (x + slide, y + slide, radius)))
+}
+
 test "a value is shown to the nearest hundredth" {
   expect amount_text(7949) == "0.79" and amount_text(7950) == "0.80" and amount_text(none) == "-"
 }
