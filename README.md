@@ -29,6 +29,7 @@ A new set starts with 8 dots against 16, all one size. Try this:
 | `Space`, `x` | Place a dot, or remove it |
 | `Enter` | Pick a dot up to move it with the arrows, or put it down |
 | `+` `-`, `>` `<` | Resize one dot, or all of the panel's |
+| `c` | Centre the current panel's picture |
 | `f` | Switch between coarse and fine steps |
 | `1` to `5` | Pick a measure |
 | `m` | Adjust the current panel until that measure matches the other panel's |

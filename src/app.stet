@@ -2,6 +2,7 @@
 import random { Rng }
 import ./adjust { adjusted, is_fair_adjustment }
 import ./balance { balanced }
+import ./centre { centred }
 import ./dot { Coordinate, Dot, dot_at, hundredths, min_radius, panel_size }
 import ./fair { is_fair_gain }
 import ./measure { Measure }
@@ -169,6 +170,22 @@ fn App.resized(self, dot: Dot, direction: Int) -> Dot? {
 }
 
 fn App.refuse_shrinking(edit self) { @warn("A radius can't be under {hundredths(min_radius)}.") }
+
+// Slides the current panel's picture to its middle, with the cursor if that's on a dot.
+pub fn App.centre_picture(edit self) {
+  @hand = :empty
+  if @panel().count() == 0 { return @warn("This panel has no dots.") }
+  panel = centred(@panel()) catch misfit { return @refuse(misfit) }
+  if panel == @panel() { return @say("Centred already. No dot has changed.") }
+
+  if @chosen() is some((index, dot)) {
+    moved = panel.dots[index]
+    (@x, @y) = (@x + moved.x - dot.x, @y + moved.y - dot.y)
+  }
+
+  @set_panel(panel)
+  @say("Centred the picture. Press u to undo.")
+}
 
 // Goes to the next pair for 1, and the one before for -1.
 pub fn App.turn_page(edit self, direction: Int) {

@@ -10,6 +10,7 @@ pub const help = """
   space   place a dot                x       remove the dot
   enter   pick up or put down        + -     resize the dot
   u       undo                       > <     resize all the panel's dots
+  c       centre this panel's picture
 
   1-5     pick a measure
   m       adjust this panel until that measure matches the other panel
@@ -67,6 +68,7 @@ pub fn press(edit app: App, key: Key) -> Bool {
     :char('-') => app.resize_dot(-1)
     :char('>') => app.resize_all(1)
     :char('<') => app.resize_all(-1)
+    :char('c') => app.centre_picture()
     :char(digit) if measure_for(digit) is some(measure) => app.target = measure
     :char('l') => app.toggle_lock()
     :char('m') => app.match_target()

@@ -5,7 +5,7 @@ import system { FakeDisk, FakeEnv, FakeLog, FakeStdin, FakeStdout }
 import tasks
 import unix { FakeTerminal }
 import ./report { coordinates, report }
-import ./samples { row_of }
+import ./samples { panel_of, row_of }
 import ./verdict
 
 with Env = FakeEnv { vars: Map(), arguments: ["study"] },
@@ -96,7 +96,10 @@ test "any kind of edit is on the disk before a search starts" {
   start = [Pair { left: row_of(2, 300), right: row_of(3, 300) }]
   io.make_folders("study")
   folder.save("study", start)
-  Stdin.after(1s, each(" ", ".x", ".+", ">", ".\r\x1b[A", "D", "n2 3\r", "m") + each("4m", "b"))
+  Stdin.after(
+    1s,
+    each(" ", ".x", ".+", ">", ".\r\x1b[A", "D", "n2 3\r", "m", "c") + each("4m", "b"),
+  )
   while_it_runs(() => {
     _ = tasks.sleep(1001ms)
     expect folder.load("study") != start
@@ -186,6 +189,20 @@ test "e exports the set as it is on the screen" {
   expect pairs.size == 2 and pairs[0].status(:area) == :matched
   expect io.read_text("study/coordinates.csv") == coordinates(pairs)
   expect io.read_text("study/report.txt") == report(pairs)
+}
+
+test "a centred picture is saved, and opened again" {
+  run_as_written()
+  io.make_folders("study")
+  left = panel_of([(3000, 5000, 1000), (6000, 5000, 100)])
+  folder.save("study", [Pair { ..Pair.empty(), left }])
+  Stdin.after(1s, "cq")
+  expect main() == 0
+
+  Stdin.after(1s, "eq")
+  expect main() == 0
+  expect io.read_text("study/coordinates.csv").lines()[1..]
+    == ["1,left,1,35.00,50.00,10.00", "1,left,2,65.00,50.00,1.00"]
 }
 
 test "an export that fails says so" {

@@ -1,6 +1,7 @@
 // A Session runs the view with no terminal.
 import ./pair { Pair }
 import ./panel { Panel }
+import ./report { coordinates }
 import ./samples { generated_panel, one_against_two, panel_of, row_of }
 
 const up = "\x1b[A"
@@ -233,6 +234,7 @@ const editing_keys = [
   "l",
   "m",
   "b",
+  "c",
   "n2 3\r",
   ".\r{up}",
   ".+",
@@ -249,14 +251,14 @@ test "whatever is typed, undo leads back to the start" (choices: Choices) {
 test "whatever came before, u takes back just the last edit" (choices: Choices, last: u8) {
   start = [Pair { left: row_of(2, 300), right: row_of(3, 200) }]
   typed = choices.map(choice => editing_keys[choice % editing_keys.size]).join("")
-  edits = [" ", ".x", ".+", ">", "m", "b", "D", "n2 3\r", ".\r{up}{up}"]
+  edits = [" ", ".x", ".+", ">", "m", "b", "c", "D", "n2 3\r", ".\r{up}{up}"]
   edited = typed + edits[last % edits.size]
   before = after(start, typed).0.pairs
   if after(start, edited).0.pairs != before { expect after(start, edited + "u").0.pairs == before }
 }
 
 test "a key that changed nothing doesn't offer an undo" {
-  expect not after([], each("5l1m.xm", "D xD")).1.contains("undo")
+  expect not after([], each("5l1m.xm", "D xD", "D c")).1.contains("undo")
 }
 
 test "whenever a message offers an undo, u takes back that key alone" (choices: Choices) {
@@ -372,4 +374,97 @@ test "if b gains nothing it isn't a step of undo, and all five names can be read
 test "a dot that's being carried is put down by b, and its move is undone separately" {
   (moved, _) = after([], "n16 8\r.\rf{up}")
   expect after([], "n16 8\r.\rf{up}b{up}u").0.pairs == moved.pairs
+}
+
+// Makes a set of one pair, whose left panel has these dots and whose right is empty.
+fn on_the_left(dots: [(Int, Int, Int)]) -> List<Pair> {
+  [Pair { ..Pair.empty(), left: panel_of(dots) }]
+}
+
+test "c centres one panel of one pair, and one u takes it back" {
+  pair = Pair {
+    left: panel_of([(2000, 2000, 300), (4000, 2000, 300), (3000, 5000, 300)]),
+    right: panel_of([(7000, 7000, 300)]),
+  }
+
+  (app, screen) = after([pair, pair], "]c")
+  expect screen.contains("Centred the picture.") and not app.notice.is_warning
+  expect app.pairs[0] == pair
+    and coordinates([app.pair()]).lines()[1..] == [
+      "1,left,1,40.00,40.00,3.00",
+      "1,left,2,60.00,40.00,3.00",
+      "1,left,3,50.00,70.00,3.00",
+      "1,right,1,70.00,70.00,3.00",
+    ]
+  expect after([pair, pair], "]cu").0.pairs == [pair, pair]
+}
+
+test "a second c says Centred, and isn't a step of undo" {
+  start = on_the_left([(4000, 3000, 300), (5001, 5003, 300)])
+  (app, _) = after(start, each("c", "cc"))
+  expect app.pairs == on_the_left([(4499, 3998, 300), (5500, 6001, 300)])
+  expect app.notice.text.starts_with("Centred") and not app.notice.is_warning
+  expect after(start, "ccu").0.pairs == start
+}
+
+test "a slide that rounds to nothing is called Centred" {
+  start = on_the_left([(4000, 5000, 300), (5000, 5000, 300), (6001, 5000, 300)])
+  (app, _) = after(start, "c")
+  expect app.pairs == start and app.notice.text.starts_with("Centred")
+  expect after(start, "cu").1.contains("There's nothing to undo.")
+}
+
+test "c puts down a dot that's being carried, and the cursor goes with it" {
+  start = on_the_left([each((1000, 9000, 300), (5000, 5000, 300))])
+  (app, _) = after(start, ".\rc")
+  expect app.pairs == on_the_left([(5000, 5000, 300)]) and (app.x, app.y) == (5000, 5000)
+
+  (later, _) = after(start, ".\rc{up}")
+  expect later.pairs == app.pairs and (later.x, later.y) == (5000, 4750)
+}
+
+test "carrying a dot and then centring are undone separately" {
+  start = on_the_left([(1000, 9000, 300)])
+  expect after(start, ".\r{up}{up}cu").0.pairs == on_the_left([(1000, 8500, 300)])
+  expect after(start, ".\r{up}{up}cuu").0.pairs == start
+}
+
+test "the cursor keeps its place on a dot that slides, and otherwise stays where it is" {
+  start = on_the_left([(1000, 2000, 300), (3000, 2000, 300)])
+  (typed, cursor) = each(
+    ("..{right}", (6250, 5000)),
+    ("..{up}{up}", (3000, 1500)),
+    ("{left.repeat(4)}", (4000, 5000)),
+  )
+
+  (app, _) = after(start, typed + "c")
+  expect (app.x, app.y) == cursor
+}
+
+test "on an empty panel, c only warns" {
+  (app, screen) = from_blank("c")
+  expect screen.contains("This panel has no dots.") and app.notice.is_warning
+  expect from_blank("cu").1.contains("There's nothing to undo.")
+}
+
+test "if a dot would slide off the panel, c warns and moves nothing" {
+  start = on_the_left([(500, 2000, 300), (1500, 2000, 300), (9500, 2000, 300)])
+  (app, screen) = after(start, ".\rc")
+  expect screen.contains("No room: a dot would be off the panel.") and app.notice.is_warning
+  expect app.pairs == start and (app.x, app.y) == (500, 2000) and not app.is_carrying()
+  expect after(start, "cu").1.contains("There's nothing to undo.")
+}
+
+test "centring both panels keeps the lock, the match and the report" {
+  pair = Pair {
+    left: panel_of([(3000, 3000, 400), (5000, 3000, 400)]),
+    right: panel_of([3000, 4500, 6000, 7500].map(x => (x, 6000, 300))),
+  }
+
+  (before, _) = after([pair], "\tlm")
+  (app, _) = after([pair], "\tlmc\tc")
+  dots = app.pair().panel(each(Side.all)).dots
+  expect dots.sum(dot => dot.x - 5000) == 0 and dots.all(dot => dot.y == 5000)
+  expect app.locked == :area and app.pair().status(:area) == :matched
+  expect app.pair().asked == [:area] and report(app.pairs) == report(before.pairs)
 }

@@ -96,6 +96,7 @@ fn fullest_panel() {
   window.press("", "4,940 dots")
   window.press("m", "NOT REACHED: total area.")
   window.expect_balancing("NOT REACHED: total area, ")
+  window.press("c", "Centred the picture.")
   window.press("e", "Exported")
   window.expect_exit("q", 0)
   expect_dots(4940 + 2470)
