@@ -2,7 +2,7 @@
 import random { Rng }
 import ./adjust { adjusted, is_fair_adjustment }
 import ./balance { balanced }
-import ./centre { centred }
+import ./centre { centred, is_centred, is_same_picture }
 import ./dot { Coordinate, Dot, dot_at, hundredths, min_radius, panel_size }
 import ./fair { is_fair_gain }
 import ./measure { Measure }
@@ -171,8 +171,26 @@ fn App.resized(self, dot: Dot, direction: Int) -> Dot? {
 
 fn App.refuse_shrinking(edit self) { @warn("A radius can't be under {hundredths(min_radius)}.") }
 
+// The current panel has the same picture, and the rest of the set is as it was. The notice says
+// "Centred" exactly if the picture now is. Otherwise it's a warning, and no dot has moved.
+pub spec fn centres_fairly(before: App, after: App) -> Bool {
+  (was, now, side) = (before.pair(), after.pair(), before.side)
+  after.current == before.current
+    and after.pairs.size == before.pairs.size
+    and (every i in 0..before.pairs.size {
+      i == before.current or after.pairs[i] == before.pairs[i]
+    })
+    and is_same_picture(was.panel(side), now.panel(side))
+    and now.panel(side.other()) == was.panel(side.other())
+    and now.asked == was.asked
+    and after.notice.text.starts_with("Centred") == is_centred(now.panel(side).dots)
+    and (is_centred(now.panel(side).dots) or (after.notice.is_warning and now == was))
+}
+
 // Slides the current panel's picture to its middle, with the cursor if that's on a dot.
 pub fn App.centre_picture(edit self) {
+  claim centres_fairly(old self, self) and @locked == old @locked
+
   @hand = :empty
   if @panel().count() == 0 { return @warn("This panel has no dots.") }
   panel = centred(@panel()) catch misfit { return @refuse(misfit) }

@@ -39,6 +39,7 @@ pub fn Dot.covers(self, x: Coordinate, y: Coordinate) -> Bool {
 // The distance from this dot's edge to the other's.
 pub fn Dot.gap_to(self, other: Dot) -> F64 {
   claim result.abs() <= 20_001.0
+  claim if @is_clear_of(other) { result > 0.0 }
 
   // With both radii added back, it meets Pythagoras, apart from the floats' rounding.
   spec between_centres = result + F64(@radius + other.radius)
@@ -51,6 +52,16 @@ pub fn Dot.gap_to(self, other: Dot) -> F64 {
 
 fn Dot.squared_distance_to(self, x: Coordinate, y: Coordinate) -> Int {
   (@x - x) * (@x - x) + (@y - y) * (@y - y)
+}
+
+// The same dots in the same order, of the same sizes, and as far across and down from each other.
+pub spec fn is_same_shape(before: [Dot], after: [Dot]) -> Bool {
+  after.size == before.size and every i in 0..before.size {
+    after[i].radius == before[i].radius and every j in 0..before.size {
+      after[i].x - after[j].x == before[i].x - before[j].x
+        and after[i].y - after[j].y == before[i].y - before[j].y
+    }
+  }
 }
 
 // The whole units, a point, the tenths and the hundredths.

@@ -1,7 +1,9 @@
 // What each key does on the main screen, apart from e, which main.stet takes since it writes files.
 import extra/term_ui as ui
 import extra/tui { Key }
-import ./app { App, Notice, adjusts_fairly, balances_fairly, tells_outcome, tells_verdict }
+import ./app {
+  App, Notice, adjusts_fairly, balances_fairly, centres_fairly, tells_outcome, tells_verdict,
+}
 import ./measure { Measure }
 
 pub const help = """
@@ -37,6 +39,8 @@ pub fn press(edit app: App, key: Key) -> Bool {
   claim if key is :char('b') {
     balances_fairly(old app, app) and tells_verdict(app.notice, app.pairs)
   }
+
+  claim if key is :char('c') { centres_fairly(old app, app) }
 
   // Only l changes the lock. It locks the chosen measure, or unlocks it.
   claim if key is not :char('l') { app.locked == old app.locked }

@@ -1,7 +1,7 @@
 // The measures that could give the larger number away, and when two values count as a match.
 import math { pi, tau }
 import ./band
-import ./dot { Dot, hundredths }
+import ./dot { Dot, hundredths, is_same_shape }
 
 pub table Measure | label: Str      | meaning: Str {
   area            | "total area"    | "the areas of all the dots, added up"
@@ -62,6 +62,47 @@ pub fn Readings.of(dots: [Dot]) -> Readings {
     band: rounded(band.area(band.around(in_corner(dots)))),
     size: if dots.is_empty() { none } else { area_per(dots.size, squared_radii) },
   }
+}
+
+// Where a picture sits makes no difference to any reading.
+pub proof fn same_shape_reads_alike(before: [Dot], after: [Dot]) {
+  require is_same_shape(before, after)
+  require every i in 0..before.size {
+    every j in 0..i { before[i].is_clear_of(before[j]) }
+  }
+
+  claim if Readings.of(before) returns first {
+    if Readings.of(after) returns second { second == first }
+  }
+
+  prove in_corner(after) == in_corner(before)
+
+  spec (was, now) = (nearest_gaps(before), nearest_gaps(after))
+  prove every i in 0..before.size { identical(now[i], was[i]) } by {
+    same_least_gap(before, after, i, was[i], now[i])
+  }
+
+  prove identical(now, was)
+  prove identical(now.sum(), was.sum())
+  prove after.sum(dot => Int(dot.radius)) == before.sum(dot => Int(dot.radius))
+  prove after.sum(dot => dot.radius * dot.radius) == before.sum(dot => dot.radius * dot.radius)
+}
+
+proof fn same_least_gap(before: [Dot], after: [Dot], from: Int, was: F64, now: F64) {
+  require is_same_shape(before, after)
+  require every i in 0..before.size {
+    every j in 0..i { before[i].is_clear_of(before[j]) }
+  }
+
+  require is_least_gap(was, before, from, before.size), is_least_gap(now, after, from, after.size)
+  claim identical(now, was)
+
+  prove every to in 0..before.size {
+    identical(after[from].gap_to(after[to]), before[from].gap_to(before[to]))
+  }
+
+  prove every to in 0..before.size { to == from or before[from].gap_to(before[to]) > 0.0 }
+  prove now == was and was > 0.0
 }
 
 // Slides the dots until the least x and the least y are zero. The band's floats round differently

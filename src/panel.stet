@@ -1,7 +1,7 @@
 // One picture of dots. Every Panel comes from `Panel.of`, so its rule covers dots that were placed
 // by hand, adjusted or read from a file.
-import ./dot { Dot, panel_size }
-import ./measure { Amount, Measure, Readings, is_reading }
+import ./dot { Dot, is_same_shape, panel_size }
+import ./measure { Amount, Measure, Readings, is_reading, same_shape_reads_alike }
 
 // A Panel never changes, so its readings are taken once.
 pub type Panel { pub readonly dots: List<Dot>, readings: Readings }
@@ -13,7 +13,7 @@ pub type Panel { pub readonly dots: List<Dot>, readings: Readings }
   // They keep their clearance too, so a panel that's saved is never refused when it's read.
   claim has_room(@dots)
   // The readings are those of these dots, and are never left over from others.
-  claim @readings == Readings.of(@dots)
+  claim Readings.of(@dots) returns _ and @readings == Readings.of(@dots)
   claim every measure: Measure { is_reading(@readings.get(measure), measure, @dots) }
 
 spec fn is_inside(dot: Dot) -> Bool {
@@ -64,6 +64,14 @@ pub fn Panel.value(self, measure: Measure) -> Amount? {
   claim is_reading(result, measure, @dots)
 
   @readings.get(measure)
+}
+
+pub proof fn same_shape_has_same_values(before: Panel, after: Panel) {
+  require is_same_shape(before.dots, after.dots)
+  claim every measure: Measure { after.value(measure) == before.value(measure) }
+
+  same_shape_reads_alike(before.dots, after.dots)
+  prove after.readings == before.readings
 }
 
 pub fn Panel.adding(self, dot: Dot) -> Panel { Panel.of(@dots + [dot]) }
