@@ -71,6 +71,8 @@ fn slide_for(panel: Panel) -> (Int, Int) {
 fn slide_to_middle(total: Int, count: Size) -> Int {
   require count > 0
   claim is_at_middle(total + count * result, count)
+
+  // No shorter slide would do.
   claim result == 0 or not is_at_middle(total + count * (result - result.sign()), count)
   claim if is_at_middle(total, count) { result == 0 }
 

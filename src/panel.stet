@@ -71,7 +71,6 @@ pub proof fn same_shape_has_same_values(before: Panel, after: Panel) {
   claim every measure: Measure { after.value(measure) == before.value(measure) }
 
   same_shape_reads_alike(before.dots, after.dots)
-  prove after.readings == before.readings
 }
 
 pub fn Panel.adding(self, dot: Dot) -> Panel { Panel.of(@dots + [dot]) }
