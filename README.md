@@ -84,6 +84,17 @@ offset that, and it leans higher in total area. That in turn takes a pair that's
 dot size again. With more than two such matches, the counts can't be even in both, and `b` prefers total area.
 Total outline is caught in the same way. To balance all five, press `b` without matching total area first.
 
+## Centring
+
+A picture that sits off to one side draws the eye. **`c`** slides all of the current panel's dots by the same amount, so
+that the average of their centres is at 50, 50, to the nearest hundredth. Each dot counts once, whatever its size. No
+measure changes, so neither does any match, flag or verdict, and one `u` takes it back.
+
+If the slide would push a dot off the panel, or within 0.5 of its edge, `c` says "No room" and no dot moves. Carry the
+dot that's furthest from the others toward them, and press `c` again.
+
+New pairs aren't centred, and `m` and `b` can move a picture off centre, so centre last.
+
 ## What the lock holds
 
 - **The 0.1% is for each press of `m` or `b`, and can add up.** The lock doesn't remember the value at which you set it.
@@ -118,6 +129,11 @@ are about the values as rounded to four places.
 - **The `b` key's** message begins with "Balanced" if all five measures then are, and is otherwise a warning that begins
   with "NOT REACHED". The pair on the screen stays the same one. If it changes the set, it records the old one as one
   step of undo, and otherwise it records none.
+- **The `c` key** keeps the panel's dots, their order, their sizes and their distances apart, and all five of its values,
+  which with the numbers of dots are all that matches, flags and verdicts go by. It leaves the other panel and the matches
+  that you asked for alone. Its message begins with "Centred" exactly if the picture's centre is then within 0.005 of 50,
+  both across and down. Otherwise it's a warning, and no dot has moved. The slide that's worked out for it is the
+  shortest that does that, and is only refused if it would leave a dot too near an edge.
 - **The report's text** has a FLAG line for every flagged measure, which says higher or lower, and a NOT REACHED line
   for every miss in every pair. No other line begins with those words. Its counts, values and percentages are only
   tested.
@@ -143,6 +159,7 @@ are about the values as rounded to four places.
   matches, it's tested on 2 to 48 newly scattered pairs of 2 to 32 dots, where one number is at most four times the other
   and two pairs at least have numbers that differ. Elsewhere it may miss a balance that exists. It's likeliest to miss
   band area, in a lone pair or under a lock on spacing, when a panel has four dots or fewer.
+- That `c` makes the slide that was worked out, takes the cursor along, puts down a carried dot and is one step of undo.
 - That a lock's drift stays small. One layout is tested to stay within 0.2% over 100 presses.
 - The report's tallies and the counts in its verdicts, against a plain count, and the figures in each pair's table.
 - That a key which you type reaches its action, editing by hand, undo, and the numbers of dots in a new pair.
