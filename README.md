@@ -98,8 +98,8 @@ New pairs aren't centred, and `m` and `b` can move a picture off centre, so cent
 ## What the lock holds
 
 - **The 0.1% is for each press of `m` or `b`, and can add up.** The lock doesn't remember the value at which you set it.
-  In trials, 100 presses of `m` have moved it by up to 0.2% with 4 to 16 dots, and by 0.75% with two. The rule alone would
-  allow about 10%.
+  Over 100 presses of `m` it usually moves by under 0.2%, but in trials it has moved by 1.2% with four dots, and by 2%
+  with two. The rule alone would allow about 10%.
 - **A locked measure that's matched stays matched,** however often you press `m` or `b`. So match it first.
   If you then adjust only one panel with `m`, it stays within 1% of the other's value, which doesn't move. If you adjust
   both, the two can drift together.
@@ -107,33 +107,36 @@ New pairs aren't centred, and `m` and `b` can move a picture off centre, so cent
 
 ## What you can rely on
 
-The proofs are about calls that finish. They don't rule out a crash. Those about matches, flags, balance and the lock
-are about the values as rounded to four places.
+The proofs have three limits in common:
+- They don't rule out a crash.
+- Matches, flags, balance and the lock go by the program's own values, rounded to four places. That its value for band
+  area is the true area is only tested.
+- They cover the words for a status, a flag or a verdict. That those appear in the right place on the screen, or under
+  the right pair in the report, is only tested.
 
 **Proved:**
 - **Measures.** A panel's values are always those of the dots that it has now. Total area, total outline and dot size
-  are within 0.000051 of their formulas. Spacing is within 0.000051 of the average of each dot's least gap, as that's
-  worked out in floats. Band area's geometry is only tested.
+  are within 0.000051 of their formulas. So is spacing, apart from the computer's tiny rounding of each gap and their sum.
 - **The `m` key** keeps the number of dots, the other panel and every other pair, and never widens the difference between
   the two values. Its message begins with "Matched" if they're then within 1%, and otherwise with "NOT REACHED".
-- **The main screen's other keys.** Only `l` changes the lock, and only `b`, `D` and `u` can change a pair that isn't
-  shown.
+- **The main screen's keys.** Only `l` changes the lock, and only `b`, `D` and `u` can change a pair that isn't shown.
+  The proof leaves out `e`, and the box that adds a new pair.
 - **Statuses.** A measure is called "matched" exactly when its values are within 1%, and "NOT REACHED" exactly when
-  they aren't and a match was asked for. That covers the word in a cell on the screen and in a row of the report.
-  Putting it under the right pair is only tested.
-- **Flags.** A measure is flagged exactly when it picks out the larger number in every pair that has a larger number
-  and has that measure in both panels, and there's at least one such pair. The screen's cell says "slight" only if
-  all of those pairs are matched.
+  they aren't and a match was asked for. That holds both on the screen and in the report.
+- **Flags.** A pair counts if its numbers differ and both panels have the measure. A measure is flagged exactly when
+  some pair counts, and it picks out the larger number in all that do. The screen says "slight" only if all of those
+  pairs are matched.
 - **Verdicts.** The report has a line for each measure that begins "balanced" if it is, and "UNBALANCED" if it isn't.
   No line begins with the wrong one. The screen's cell says the same, unless it shows a flag.
 - **The `b` key's** message begins with "Balanced" if all five measures then are, and is otherwise a warning that begins
   with "NOT REACHED". The pair on the screen stays the same one. If it changes the set, it records the old one as one
   step of undo, and otherwise it records none.
-- **The `c` key** keeps the panel's dots, their order, their sizes and their distances apart, and all five of its values,
-  which with the numbers of dots are all that matches, flags and verdicts go by. It leaves the other panel and the matches
-  that you asked for alone. Its message begins with "Centred" exactly if the picture's centre is then within 0.005 of 50,
-  both across and down. Otherwise it's a warning, and no dot has moved. The slide that's worked out for it is the
-  shortest that does that, and is only refused if it would leave a dot too near an edge.
+- **The `c` key** keeps the panel's dots, their order, their sizes and their distances apart. All five values stay the
+  same, so no match, flag or verdict changes. It leaves the other panel and the matches that you asked for alone.
+- **`c`'s message** begins with "Centred" exactly when the picture's centre is then within 0.005 of 50, both across and
+  down. Otherwise it's a warning, and no dot has moved.
+- **The slide for centring** is worked out as the shortest that centres the picture, and is only refused if it would
+  leave a dot too near an edge. That pressing `c` makes this slide is only tested.
 - **The report's text** has a FLAG line for every flagged measure, which says higher or lower, and a NOT REACHED line
   for every miss in every pair. No other line begins with those words. Its counts, values and percentages are only
   tested.
@@ -159,10 +162,11 @@ are about the values as rounded to four places.
   matches, it's tested on 2 to 48 newly scattered pairs of 2 to 32 dots, where one number is at most four times the other
   and two pairs at least have numbers that differ. Elsewhere it may miss a balance that exists. It's likeliest to miss
   band area, in a lone pair or under a lock on spacing, when a panel has four dots or fewer.
-- That `c` makes the slide that was worked out, takes the cursor along, puts down a carried dot and is one step of undo.
-- That a lock's drift stays small. One layout is tested to stay within 0.2% over 100 presses.
+- That `c` centres a picture whenever there's room, takes the cursor along, puts down a carried dot and is one step of undo.
+- How far a lock drifts, in one layout only. That one stays within 0.2% over 100 presses, but others drift further.
 - The report's tallies and the counts in its verdicts, against a plain count, and the figures in each pair's table.
 - That a key which you type reaches its action, editing by hand, undo, and the numbers of dots in a new pair.
 - That the screen draws the current pair's dots, and shows the right cells and messages.
 - That edits are saved within a second and before any search, that the set which was read is the one that's opened,
-  that a second copy is kept out, and what a failing disk or a power cut leaves.
+  that a second copy is kept out, and what a failing disk or a power cut leaves. If you suspend the program with Ctrl-Z,
+  an edit that isn't saved yet waits until it resumes.
