@@ -4,8 +4,9 @@ import sockets { FakeSignals }
 import system { FakeDisk, FakeEnv, FakeLog, FakeStdin, FakeStdout }
 import tasks
 import unix { FakeTerminal }
+import extra/tui
 import ./report { coordinates, report }
-import ./samples { panel_of, row_of }
+import ./samples { panel_of, row_of, small_pair }
 import ./verdict
 
 with Env = FakeEnv { vars: Map(), arguments: ["study"] },
@@ -227,4 +228,52 @@ test "the folder stays locked for as long as the program runs" {
     _ = tasks.sleep(5s)
     expect main() == 1 and Log.lines.any(line => line.contains("open in another window"))
   })
+}
+
+// What the terminal shows now.
+fn screen() -> Text {
+  var pane = tui.Pane.new(80, 24, 0)
+  _ = pane.push(Stdout.out)
+  pane.frame(0).text()
+}
+
+// What has been printed since the screen last closed.
+fn printed() -> Text {
+  parts = Stdout.out.utf8_lossy().split_text("\x1b[?1049l").map(part => "{part}")
+  parts.last() else panic("a split has a part")
+}
+
+fn start_with(pairs: [Pair]) {
+  run_as_written()
+  io.make_folders("study")
+  folder.save("study", pairs)
+}
+
+test "each set.json that's put in place of the open one is kept, and named" {
+  start_with([small_pair()])
+  five = saved.encode(List.filled(5, small_pair()))
+  Stdin.after(2s, "c")
+  while_it_runs(() => {
+    _ = tasks.sleep(1s)
+    io.save("study/set.json", five)
+    _ = tasks.sleep(2s)
+    expect screen().contains("set.outside-1.json") and screen().contains("Centred the picture.")
+    io.save("study/set.json", "not a set")
+  })
+
+  expect io.read_text("study/set.outside-1.json") == five
+  expect io.read_text("study/set.outside-2.json") == "not a set"
+  expect printed().contains("set.outside-1.json") and printed().contains("set.outside-2.json")
+  left = panel_of([(4000, 4000, 300), (6000, 4000, 300), (5000, 7000, 300)])
+  expect folder.load("study") == [Pair { ..small_pair(), left }]
+}
+
+test "a set.json that's removed is written again at the end, without an edit" {
+  start_with([small_pair()])
+  while_it_runs(() => {
+    _ = tasks.sleep(1s)
+    io.remove("study/set.json")
+  })
+
+  expect io.list_names("study") == ["set.json"] and folder.load("study") == [small_pair()]
 }

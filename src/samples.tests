@@ -58,3 +58,11 @@ pub fn scattered_set(numbers: [(Int, Int)], seed: Int) -> List<Pair> {
 
   pairs
 }
+
+// Three dots on the left and one on the right, with neither picture centred.
+pub fn small_pair() -> Pair {
+  Pair {
+    left: panel_of([(2000, 2000, 300), (4000, 2000, 300), (3000, 5000, 300)]),
+    right: panel_of([(7000, 7000, 300)]),
+  }
+}

@@ -2,7 +2,7 @@
 import ./pair { Pair }
 import ./panel { Panel }
 import ./report { coordinates }
-import ./samples { generated_panel, one_against_two, panel_of, row_of }
+import ./samples { generated_panel, one_against_two, panel_of, row_of, small_pair }
 
 const up = "\x1b[A"
 const down = "\x1b[B"
@@ -382,11 +382,7 @@ fn on_the_left(dots: [(Int, Int, Int)]) -> List<Pair> {
 }
 
 test "c centres one panel of one pair, and one u takes it back" {
-  pair = Pair {
-    left: panel_of([(2000, 2000, 300), (4000, 2000, 300), (3000, 5000, 300)]),
-    right: panel_of([(7000, 7000, 300)]),
-  }
-
+  pair = small_pair()
   (app, screen) = after([pair, pair], "]c")
   expect screen.contains("Centred the picture.") and not app.notice.is_warning
   expect app.pairs[0] == pair
