@@ -277,3 +277,73 @@ test "a set.json that's removed is written again at the end, without an edit" {
 
   expect io.list_names("study") == ["set.json"] and folder.load("study") == [small_pair()]
 }
+
+type FewChanges = Int where 0 <= it < 16
+
+type Happening =
+  | edit_set
+  | put_set
+  | put_other_bytes
+  | remove_file
+  | fill_disk
+  | free_disk
+  | fail_after(FewChanges)
+
+type Happenings = List<Happening> where it.size <= 8
+
+// Returns what was put in set.json, and whether each was then left for the program to replace.
+fn act_out(happenings: [Happening]) -> List<(List<u8>, Bool)> {
+  var put = List<(List<u8>, Bool)>()
+  for i, happening in happenings {
+    _ = tasks.sleep(700ms)
+    if happening is :put_set | :put_other_bytes | :remove_file {
+      for edit earlier in put {
+        if Fs.files.get("study/set.json") is some(held) and held == earlier.0 { earlier.1 = false }
+      }
+    }
+
+    match happening {
+      :edit_set => Stdin.after(0s, ">")
+      :put_set | :put_other_bytes => {
+        body: List<u8> = if happening is :put_set {
+          saved.encode([small_pair()]).into_bytes()
+        } else {
+          [255]
+        }
+
+        bytes = concat([body, " ".repeat(i)])
+        Fs.write_file("study/set.json", bytes)
+        put.push((bytes, true))
+      }
+      :remove_file => {
+        Fs.failing_changes = []
+        io.remove("study/set.json")
+      }
+      :fill_disk => Fs.free_bytes = 0
+      :free_disk => Fs.free_bytes = 1_000_000
+      :fail_after(changes) => Fs.failing_changes = [changes]
+    }
+  }
+
+  _ = tasks.sleep(700ms)
+  Fs.free_bytes = 1_000_000
+  Fs.failing_changes = []
+  put
+}
+
+test "whatever happens to set.json, just what came from outside is kept, and the set is saved" (
+  happenings: Happenings,
+) {
+  start_with([Pair { ..Pair.empty(), left: row_of(1, 100) }])
+  Stdin.after(10s, "q")
+  (put, exit_code) = tasks.all(() => act_out(happenings), () => main())
+  radius = 100 + 25 * happenings.count(happening => happening is :edit_set)
+  expect exit_code == 0
+  expect folder.load("study") == [Pair { ..Pair.empty(), left: row_of(1, radius) }]
+
+  names = io.list_names("study").filter(name => name.starts_with("set.outside-"))
+  copies = names.map(name => io.read("study/{name}"))
+  expect copies
+    == put.filter(((bytes, was_left)) => was_left or copies.has(bytes)).map(kept => kept.0)
+  expect names.all(name => printed().contains(name))
+}
