@@ -13,7 +13,8 @@
 5. Adjusting keeps the measure that I locked, to 0.1% in each press, and never costs it a match. `m` leaves the other
    panel and the other pairs alone.
 6. The exported coordinates are the dots that I saw, and the report beside them is about those dots.
-7. My work isn't lost without my being told, and a file that can't be read is never overwritten.
+7. Neither my set nor one put in its place is lost without my being told, unless it's put there during the save itself.
+   A `set.json` that can't be read as a set is never overwritten unless a copy has been kept.
 8. A measure or a set is called balanced exactly when it is.
 9. Balancing never adds or removes a dot, makes dots touch or pushes one off its panel.
 10. Balancing never costs me my lock, a match that I asked for, or a measure that was balanced.
@@ -75,5 +76,7 @@
   doesn't follow later edits. One that's cut short leaves no report, or the last export whole.
 - If a save fails, the screen says so and editing goes on. If it still fails at the end, the set is printed, and the
   exit code is 1, unless a signal ended the program.
-- Only one copy of the program can have a folder open. It doesn't notice if something else changes or removes
-  `set.json` meanwhile.
+- `set.json` is compared byte for byte, before `m` and `b` too. One that the program may not read is a failed save, and
+  so is a missing folder.
+- The warning of an outside change has a row of its own, names the latest copy, and stays until the program ends.
+- Only one copy of the program can have a folder open.

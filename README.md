@@ -95,6 +95,16 @@ dot that's furthest from the others toward them, and press `c` again.
 
 New pairs aren't centred, and `m` and `b` can move a picture off centre, so centre last.
 
+## Your files
+
+**If something else changes `set.json` while it's open,** as a shared drive might, the program notices at its next save,
+or when it ends. A missing file is written again. A changed one is first kept, byte for byte, as `set.outside-1.json` or
+the next unused number, and then the open set is saved. A warning names the copy, and so does a line that's printed
+after the screen closes. To open a copy, put it in another folder as `set.json`.
+
+If the copy can't be kept, `set.json` is left alone and the screen says NOT SAVED. A change that's made during the save
+itself can be missed, and lost.
+
 ## What the lock holds
 
 - **The 0.1% is for each press of `m` or `b`, and can add up.** The lock doesn't remember the value at which you set it.
@@ -144,6 +154,9 @@ The proofs have three limits in common:
 - **An export** removes the old report, and then writes those two texts for the whole set. If it fails, it warns.
 - **Saving.** What's saved reads back as the same set. The set is never saved unless `set.json` was read first, or
   was missing. If the last save fails, the whole set is printed.
+- **Outside changes.** Every save, and the end, reads `set.json` first. Bytes that the program doesn't expect there are
+  saved over only once they're in a new file, and no others are copied. That it expects just what it last read or wrote,
+  and that you're shown the copy's name, is only tested.
 
 **Checked each time,** with a proof that the check is right and that nothing gets around it:
 - No two dots touch and none is off its panel, whether they were placed, adjusted or read from a file.

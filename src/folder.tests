@@ -38,5 +38,5 @@ test "a save that's cut short leaves the old set or the new one" {
   io.make_folders("study")
   save("study", set_of(2))
   cut_short(() => save("study", set_of(3)))
-  expect [set_of(2), set_of(3)].has(load("study"))
+  expect [set_of(2), set_of(3)].has(load("study").0)
 }

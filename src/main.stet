@@ -20,17 +20,37 @@ Options is cli.Cli { folder as "FOLDER" }
 
 // The set is never saved unless the folder has been locked, and what it held has been read.
 claim before folder.save(_, _) { io.lock returned _ and folder.load returned _ }
-claim never uses files except [files.read, io.make_folders, io.lock, folder.save, folder.export]
+
+claim never uses files except [
+  files.read,
+  io.make_folders,
+  io.lock,
+  folder.save,
+  folder.keep_copy,
+  folder.export,
+]
+
+// Nor is it saved without a look at what set.json holds now.
+claim never uses folder.save except [Work.save]
 
 // How long the program has to finish after a signal such as SIGTERM.
 const time_to_stop = 5s
 
 const save_interval = 500ms
 
-// `on_disk` is what the folder is known to hold. After a failed save, that isn't known.
-type Work { app: App, on_disk: Frozen<List<Pair>>? }
+type Work {
+  app: App,
+  // The pairs that were last read or saved. After a failed save, what's there isn't known.
+  on_disk: Frozen<List<Pair>>?,
+  // What set.json holds unless it's changed from outside. A failed save may leave either of two.
+  expected: Frozen<List<List<u8>>>,
+}
 
 type Failure { message: LogLine }
+
+fn one_of(contents: [List<u8>?]) -> Frozen<List<List<u8>>> {
+  Frozen.of(contents.filter_map(bytes => bytes))
+}
 
 fn Work.is_saved(self) -> Bool { @on_disk is some(pairs) and pairs.value == @app.pairs }
 
@@ -40,9 +60,39 @@ fn Work.save(edit self, path: Path) {
   claim before folder.save(to, pairs) { to == path and pairs == old @app.pairs }
   claim if succeeds { (old self).is_saved() or folder.save returned _ }
 
-  if @is_saved() { return }
+  // It always looks, and only leaves the file as it is if that holds what was expected.
+  claim before folder.read_set(from) { from == path }
+  claim if succeeds {
+    folder.save returned _
+      or any folder.read_set(_) returned some(bytes) { (old @expected).value.has(bytes) }
+  }
+
+  // Anything else is kept before it's saved over, and the researcher is told. Nothing more is kept.
+  claim before folder.save(_, _) {
+    last folder.read_set returned found
+      and if found is some(bytes) {
+        (old @expected).value.has(bytes) or folder.keep_copy(path, bytes) returned _
+      }
+  }
+
+  claim every folder.keep_copy(_, _) returned name { @app.outside_copies.has(name) }
+  claim before folder.keep_copy(_, bytes) { not (old @expected).value.has(bytes) }
+
+  was_saved = @is_saved()
   @on_disk = none
-  folder.save(path, @app.pairs)
+  found = folder.read_set(path)
+  is_expected = found is some(bytes) and @expected.value.has(bytes)
+  if found is some(bytes) and not is_expected {
+    @app.outside_copies.push(folder.keep_copy(path, bytes))
+  }
+
+  if not (was_saved and is_expected) {
+    written = saved.encode(@app.pairs).into_bytes()
+    @expected = one_of([found, written])
+    folder.save(path, @app.pairs)
+    @expected = one_of([written])
+  }
+
   (@on_disk, @app.save_problem) = (Frozen.of(@app.pairs), none)
 }
 
@@ -67,9 +117,24 @@ fn Work.save_or_print(edit self, path: Path) {
   claim before Console.print(text) { text == saved.encode(old @app.pairs) }
 
   @save(path) catch e {
+    @print_warnings()
     Console.print(saved.encode(@app.pairs))
     fail Failure { message: "can't save, so keep the text above as set.json: {e}" }
   }
+
+  @print_warnings()
+}
+
+// Repeats the warnings that still matter once the screen has closed.
+fn Work.print_warnings(self) {
+  for name in @app.outside_copies {
+    print_warning("set.json was changed from outside, and that version is kept as {name}")
+  }
+}
+
+// The terminal may have gone, which mustn't change how the program ends.
+fn print_warning(text: Str) {
+  io.write_stdout("balancer: {text}\n") catch _ {}
 }
 
 fn export(edit app: App, path: Path) {
@@ -82,7 +147,7 @@ fn export(edit app: App, path: Path) {
 }
 
 fn open(path: Path) -> Work {
-  pairs = folder.load(path) catch e {
+  (pairs, bytes) = folder.load(path) catch e {
     reason: LogLine = match e {
       io.Error(problem) => "{problem}"
       saved.Unreadable(problem) => "{system.unquoted_line(problem.reason)}"
@@ -91,7 +156,8 @@ fn open(path: Path) -> Work {
     fail Failure { message: "can't read set.json: {reason}" }
   }
 
-  Work { app: App.new(pairs, Random.below(Int.max_value())), on_disk: Frozen.of(pairs) }
+  app = App.new(pairs, Random.below(Int.max_value()))
+  Work { app, on_disk: Frozen.of(pairs), expected: one_of([bytes]) }
 }
 
 // Takes over the terminal, runs the view until it ends, and then puts the terminal back.

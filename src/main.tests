@@ -44,8 +44,10 @@ test "it says so if there's no terminal" {
   expect main() == 1 and Log.lines.any(line => line.contains("can't use the terminal"))
 }
 
+fn saved_set() -> List<Pair> { folder.load("study").0 }
+
 fn saved_counts() -> List<(Size, Size)> {
-  folder.load("study").map(pair => (pair.left.count(), pair.right.count()))
+  saved_set().map(pair => (pair.left.count(), pair.right.count()))
 }
 
 test "a set is saved however the program ends, and opened again" {
@@ -103,7 +105,7 @@ test "any kind of edit is on the disk before a search starts" {
   )
   while_it_runs(() => {
     _ = tasks.sleep(1001ms)
-    expect folder.load("study") != start
+    expect saved_set() != start
   })
 }
 
@@ -112,9 +114,9 @@ test "what's on the disk as b starts is the set before it, and the result follow
   Stdin.after(1s, "n16 8\rb")
   while_it_runs(() => {
     _ = tasks.sleep(1001ms)
-    expect saved_counts() == [(8, 16), (16, 8)] and verdict.unbalanced(folder.load("study")) != []
+    expect saved_counts() == [(8, 16), (16, 8)] and verdict.unbalanced(saved_set()) != []
     _ = tasks.sleep(1s)
-    expect verdict.unbalanced(folder.load("study")) == []
+    expect verdict.unbalanced(saved_set()) == []
   })
 }
 
@@ -123,7 +125,7 @@ test "a balanced set is on the disk before the next search starts" {
   Stdin.after(1s, "n16 8\rbm")
   while_it_runs(() => {
     _ = tasks.sleep(1001ms)
-    expect verdict.unbalanced(folder.load("study")) == []
+    expect verdict.unbalanced(saved_set()) == []
   })
 }
 
@@ -186,7 +188,7 @@ test "e exports the set as it is on the screen" {
   Stdin.after(2s, "n3 2\re")
   Stdin.after(3s, "q")
   expect main() == 0 and Stdout.out.contains("Exported")
-  pairs = folder.load("study")
+  pairs = saved_set()
   expect pairs.size == 2 and pairs[0].status(:area) == :matched
   expect io.read_text("study/coordinates.csv") == coordinates(pairs)
   expect io.read_text("study/report.txt") == report(pairs)
@@ -265,7 +267,7 @@ test "each set.json that's put in place of the open one is kept, and named" {
   expect io.read_text("study/set.outside-2.json") == "not a set"
   expect printed().contains("set.outside-1.json") and printed().contains("set.outside-2.json")
   left = panel_of([(4000, 4000, 300), (6000, 4000, 300), (5000, 7000, 300)])
-  expect folder.load("study") == [Pair { ..small_pair(), left }]
+  expect saved_set() == [Pair { ..small_pair(), left }]
 }
 
 test "a set.json that's removed is written again at the end, without an edit" {
@@ -275,7 +277,101 @@ test "a set.json that's removed is written again at the end, without an edit" {
     io.remove("study/set.json")
   })
 
-  expect io.list_names("study") == ["set.json"] and folder.load("study") == [small_pair()]
+  expect io.list_names("study") == ["set.json"] and saved_set() == [small_pair()]
+}
+
+test "the warning of a copy outlasts a search's message and later keys" {
+  start_with([small_pair()])
+  Stdin.after(2s, "cm\x1b[A")
+  while_it_runs(() => {
+    _ = tasks.sleep(1s)
+    io.save("study/set.json", "")
+    _ = tasks.sleep(5s)
+    expect screen().contains("set.outside-1.json") and screen().contains("Cursor at")
+  })
+}
+
+test "an earlier version that's put back is kept, and so are the copies from before" {
+  start_with([small_pair()])
+  first = io.read("study/set.json")
+  io.save("study/set.outside-1.json", "from last week")
+  io.make_folders("study/set.outside-2.json")
+  Stdin.after(1s, "c")
+  while_it_runs(() => {
+    _ = tasks.sleep(3s)
+    io.save("study/set.json", first)
+  })
+
+  expect io.read_text("study/set.outside-1.json") == "from last week"
+  expect io.read("study/set.outside-3.json") == first
+}
+
+test "a set.json in another layout is left as it is until an edit, and never copied" {
+  start_with([])
+  spaced = saved.encode([small_pair()]).replace(",", ", ")
+  io.save("study/set.json", spaced)
+  Stdin.after(1s, "q")
+  expect main() == 0 and io.read_text("study/set.json") == spaced
+  Stdin.after(1s, "cq")
+  expect main() == 0 and io.list_names("study") == ["set.json"]
+}
+
+test "if the copy can't be kept, the file is left alone and the save has failed" {
+  start_with([small_pair()])
+  theirs = "x".repeat(100_000)
+  is_full = each(true, false)
+  Stdin.after(2s, "c")
+  Stdin.after(4s, "q")
+  (exit_code, _) = tasks.all(
+    () => main(),
+    () => {
+      _ = tasks.sleep(1s)
+      io.save("study/set.json", theirs)
+
+      // There's room for the open set, but not for the copy.
+      if is_full { Fs.free_bytes = 50_000 } else { Fs.denied = ["study/set.json"] }
+      _ = tasks.sleep(2s)
+      expect screen().contains("NOT SAVED") and not screen().contains("kept as")
+    },
+  )
+
+  Fs.denied = []
+  expect exit_code == 1 and printed().contains(`{"pairs":[{"left":[{"x":4000,"y":4000,`)
+  expect io.list_names("study") == ["set.json"] and io.read_text("study/set.json") == theirs
+}
+
+test "a save that fails at any point causes no copy, and repeats none" {
+  start_with([small_pair()])
+  var work = open("study")
+  is_replaced = each(true, false)
+  if is_replaced { io.save("study/set.json", "theirs") }
+  for _ in 0..2 {
+    work.app.resize_all(1)
+    Fs.failing_changes = [each(0..16)]
+    work.save_or_warn("study")
+  }
+
+  Fs.failing_changes = []
+  work.save("study")
+  copies = io.list_names("study").filter(name => name.starts_with("set.outside-"))
+  expect saved_set() == work.app.pairs and copies == work.app.outside_copies
+  expect copies.map(name => io.read_text("study/{name}"))
+    == if is_replaced { ["theirs"] } else { [] }
+}
+
+test "a change from outside is kept and named however the program ends" {
+  start_with([small_pair()])
+  if each(true, false) { Stdin.after(2s, "\x03") } else { Signals.after(2s, :term) }
+  _ = tasks.all(
+    () => main(),
+    () => {
+      _ = tasks.sleep(1s)
+      io.save("study/set.json", "theirs")
+    },
+  )
+
+  expect io.read_text("study/set.outside-1.json") == "theirs" and saved_set() == [small_pair()]
+  expect printed().contains("set.outside-1.json")
 }
 
 type FewChanges = Int where 0 <= it < 16
@@ -339,7 +435,7 @@ test "whatever happens to set.json, just what came from outside is kept, and the
   (put, exit_code) = tasks.all(() => act_out(happenings), () => main())
   radius = 100 + 25 * happenings.count(happening => happening is :edit_set)
   expect exit_code == 0
-  expect folder.load("study") == [Pair { ..Pair.empty(), left: row_of(1, radius) }]
+  expect saved_set() == [Pair { ..Pair.empty(), left: row_of(1, radius) }]
 
   names = io.list_names("study").filter(name => name.starts_with("set.outside-"))
   copies = names.map(name => io.read("study/{name}"))

@@ -23,6 +23,10 @@ pub fn show(edit app: App) {
   measures(app)
   ui.column(height: :fixed(2), () => status(app))
   if app.save_problem is some(problem) { ui.label("NOT SAVED: {problem}", style: warning) }
+  if app.outside_copies.last() is some(name) {
+    ui.label("CHANGED FROM OUTSIDE: the other set.json is kept as {name}", style: warning)
+  }
+
   ui.row(gap: 2, () => {
     ui.label("Pair {app.current + 1} of {app.pairs.size}", style: accent)
     ui.label("1-5 pick  l lock  m match  r report  e export  ? keys  q quit", style: muted)
