@@ -443,3 +443,16 @@ test "whatever happens to set.json, just what came from outside is kept, and the
     == put.filter(((bytes, was_left)) => was_left or copies.has(bytes)).map(kept => kept.0)
   expect names.all(name => printed().contains(name))
 }
+
+test "Left arrows that arrive in two parts delete nothing" {
+  pairs = [1, 2, 3].map(count => Pair { left: row_of(count, 300), right: row_of(4, 300) })
+  start_with(pairs)
+  for i in 1..=5 {
+    Stdin.after(1s * i, "\x1b")
+    Stdin.after(1s * i + 60ms, "[D")
+  }
+
+  Stdin.after(6s, "\x1b")
+  Stdin.after(7s, "q")
+  expect main() == 0 and saved_set() == pairs
+}
