@@ -48,8 +48,16 @@ pub fn press(edit app: App, key: Key) -> Bool {
     if old app.locked == app.target { app.locked is none } else { app.locked == app.target }
   }
 
-  // Only deleting, balancing and undoing can reach a pair that isn't on the screen.
-  claim if key is not :char('D' | 'b' | 'u') {
+  // Apart from undo, no one key takes away a pair, or more than one dot of a panel.
+  claim if key is not :char('u') {
+    app.pairs.size == (old app.pairs).size and every i in 0..app.pairs.size {
+      app.pairs[i].left.count() + 1 >= (old app.pairs)[i].left.count()
+        and app.pairs[i].right.count() + 1 >= (old app.pairs)[i].right.count()
+    }
+  }
+
+  // Only balancing and undoing can reach a pair that isn't on the screen.
+  claim if key is not :char('b' | 'u') {
     app.pairs.size == (old app.pairs).size and every i in 0..app.pairs.size {
       i == old app.current or app.pairs[i] == (old app.pairs)[i]
     }
