@@ -70,7 +70,7 @@
 - Earlier edits are saved before `m` or `b` starts.
 - There's one lock. It binds only `m` and `b`, and not edits by hand. Neither it nor the undo history is saved.
 - A new pair's dots are scattered at random. It's refused if they find no room, which happens at about 1,800.
-- Deleting the only pair empties it.
+- Deleting the only pair empties it. While `D` asks, every key but `y`, `n` and `Esc` is ignored, even `q` and `e`.
 - A key that changes nothing isn't a step of undo, and doesn't offer one. There's no redo.
 - `set.json` has lengths in hundredths, and `coordinates.csv` has them in units. An export replaces the last one, and
   doesn't follow later edits. One that's cut short leaves no report, or the last export whole.

@@ -35,7 +35,8 @@ A new set starts with 8 dots against 16, all one size. Try this:
 | `m` | Adjust the current panel until that measure matches the other panel's |
 | `l` | Lock that measure, or unlock it |
 | `b` | Adjust the whole set toward balance on all five measures |
-| `n`, `D`, `]` `[` | Add a pair, delete one, and go to the next or the one before |
+| `n`, `]` `[` | Add a pair, and go to the next or the one before |
+| `D` | Delete the pair. It asks first: `y` deletes, and `n` or `Esc` cancels |
 | `u` | Undo |
 | `r`, `e` | Read the report, or export it with the coordinates |
 | `?`, `q` | List the keys, or quit |
@@ -129,8 +130,9 @@ The proofs have three limits in common:
   are within 0.000051 of their formulas. So is spacing, apart from the computer's tiny rounding of each gap and their sum.
 - **The `m` key** keeps the number of dots, the other panel and every other pair, and never widens the difference between
   the two values. Its message begins with "Matched" if they're then within 1%, and otherwise with "NOT REACHED".
-- **The main screen's keys.** Only `l` changes the lock, and only `b`, `D` and `u` can change a pair that isn't shown.
-  The proof leaves out `e`, and the box that adds a new pair.
+- **The main screen's keys.** Only `l` changes the lock, and only `b` and `u` can change a pair that isn't shown. Only
+  `u` can take away a pair, or more than one dot of a panel. The proof leaves out `e`, and the boxes that add and delete
+  a pair.
 - **Statuses.** A measure is called "matched" exactly when its values are within 1%, and "NOT REACHED" exactly when
   they aren't and a match was asked for. That holds both on the screen and in the report.
 - **Flags.** A pair counts if its numbers differ and both panels have the measure. A measure is flagged exactly when
@@ -178,7 +180,8 @@ The proofs have three limits in common:
 - That `c` centres a picture whenever there's room, takes the cursor along, puts down a carried dot and is one step of undo.
 - How far a lock drifts, in one layout only. That one stays within 0.2% over 100 presses, but others drift further.
 - The report's tallies and the counts in its verdicts, against a plain count, and the figures in each pair's table.
-- That a key which you type reaches its action, editing by hand, undo, and the numbers of dots in a new pair.
+- That a key which you type reaches its action, editing by hand, undo, the numbers of dots in a new pair, and that only
+  `y` deletes one.
 - That the screen draws the current pair's dots, and shows the right cells and messages.
 - That edits are saved within a second and before any search, that the set which was read is the one that's opened,
   that a second copy is kept out, and what a failing disk or a power cut leaves. If you suspend the program with Ctrl-Z,

@@ -31,7 +31,7 @@ type Undo = restore(Size, Pair) | remove(Size) | insert(Size, Pair) | restore_al
 type Hand = empty | lifted | moving
 
 // A dialog that covers the main screen.
-pub type Dialog = new_pair | report | help
+pub type Dialog = new_pair | delete_pair | report | help
 
 pub type App {
   pub readonly pairs: List<Pair>,

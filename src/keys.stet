@@ -88,7 +88,7 @@ pub fn press(edit app: App, key: Key) -> Bool {
     :char('n') => app.ask_for_numbers()
     :char(']') | :page_down => app.turn_page(1)
     :char('[') | :page_up => app.turn_page(-1)
-    :char('D') => app.delete_pair()
+    :char('D') => app.dialog = :delete_pair
     :char('u') => app.undo()
     :char('r') => app.dialog = :report
     :char('?') => app.dialog = :help

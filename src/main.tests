@@ -86,7 +86,7 @@ test "each edit is on the disk within a second, even one that's undone" {
 }
 
 test "a stream of edits doesn't put the save off" {
-  Stdin.after(1s, "D f")
+  Stdin.after(1s, "Dy f")
   for step in 1..=50 { Stdin.after(1s + 100ms * step, "+") }
   while_it_runs(() => {
     _ = tasks.sleep(3s)
@@ -101,7 +101,7 @@ test "any kind of edit is on the disk before a search starts" {
   folder.save("study", start)
   Stdin.after(
     1s,
-    each(" ", ".x", ".+", ">", ".\r\x1b[A", "D", "n2 3\r", "m", "c") + each("4m", "b"),
+    each(" ", ".x", ".+", ">", ".\r\x1b[A", "Dy", "n2 3\r", "m", "c") + each("4m", "b"),
   )
   while_it_runs(() => {
     _ = tasks.sleep(1001ms)
@@ -156,7 +156,7 @@ test "work that can't be saved is said to be, and printed at the end" {
   run_as_written()
   io.make_folders("study")
   Fs.free_bytes = 0
-  Stdin.after(1s, "D ")
+  Stdin.after(1s, "Dy ")
   Stdin.after(2s, "q")
   expect main() == 1 and Stdout.out.contains("NOT SAVED")
   expect Stdout.out.contains(`{"pairs":[{"left":[{"x":5000,"y":5000,"radius":300}],"right":[]`)

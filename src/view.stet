@@ -36,6 +36,7 @@ pub fn show(edit app: App) {
   dialog = app.dialog else return
   match dialog {
     :new_pair => new_pair_dialog(edit app)
+    :delete_pair => delete_dialog(edit app)
     :report => reading_dialog(edit app, "Report", report(app.pairs))
     :help => reading_dialog(edit app, "Keys", keys.help)
   }
@@ -58,6 +59,22 @@ fn new_pair_dialog(edit app: App) {
     if ui.text_input("numbers", edit app.typed_numbers) { app.add_pair() }
     ui.label(app.notice.text, style: warning)
     if ui.is_pressed(:escape) { (app.dialog, app.notice) = (none, Notice {}) }
+  })
+}
+
+// It has no buttons, so that a stray Enter or Space can't answer it.
+fn delete_dialog(edit app: App) {
+  ui.dialog("delete pair", "Delete pair {app.current + 1}?", width: :fixed(60), () => {
+    (left, right) = (app.pair().left.count(), app.pair().right.count())
+    ui.text(
+      "It has {left.with_noun("dot", "dots")} on the left and {right.with_commas()} on the right."
+    )
+    ui.label("y delete  n or esc cancel", style: muted)
+    if ui.is_pressed(:escape) or ui.is_pressed(:char('n')) { app.dialog = none }
+    if ui.is_pressed(:char('y')) {
+      app.dialog = none
+      app.delete_pair()
+    }
   })
 }
 

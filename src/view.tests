@@ -155,9 +155,33 @@ fn counts(app: App) -> List<(Size, Size)> {
 test "pairs are added, turned through and deleted" {
   (app, screen) = after([], "n6 3\rn0 0\r")
   expect counts(app) == [(8, 16), (6, 3), (0, 0)] and screen.contains("Pair 3 of 3")
-  expect counts(after([], "n6 3\rn0 0\r[D").0) == [(8, 16), (0, 0)]
-  expect counts(after([], "n6 3\r]D").0) == [(6, 3)]
-  expect counts(after([], "D").0) == [(0, 0)]
+  expect counts(after([], "n6 3\rn0 0\r[Dy").0) == [(8, 16), (0, 0)]
+  expect counts(after([], "n6 3\r]Dy").0) == [(6, 3)]
+  expect counts(after([], "Dy").0) == [(0, 0)]
+}
+
+fn three_pairs() -> List<Pair> {
+  [1, 2, 3].map(count => Pair { left: row_of(count + 4, 300), right: row_of(count + 1, 300) })
+}
+
+test "D asks first, only y deletes, and one u takes that back" {
+  pairs = three_pairs()
+  (asking, screen) = after(pairs, "]D")
+  expect asking.pairs == pairs and screen.contains("Delete pair 2?")
+  expect screen.contains("It has 6 dots on the left and 3 on the right.")
+
+  (canceled, _) = after(pairs, each("]Dn", "]D\x1b", "]DD\r\x1b", "]Dny"))
+  expect canceled.pairs == pairs and canceled.dialog is none
+  expect after(pairs, each("]Dy", "]Dyy")).0.pairs == [pairs[0], pairs[2]]
+  expect after(pairs, "]Dyu").0.pairs == pairs
+}
+
+test "while D asks, no other key changes the set, the pair or the question" {
+  characters =
+    List.filled_by(96, i => "{Char(u8(32 + i))}").filter(key => key != "y" and key != "n")
+  key = each(characters + ["\r", "\t", up, down, left, right, "\x1b[3~", "\x1b[6~", "\x19"])
+  (app, _) = after(three_pairs(), "].\rD{key}")
+  expect app.pairs == three_pairs() and app.current == 1 and app.dialog == :delete_pair
 }
 
 test "a new pair needs two numbers" {
@@ -224,7 +248,8 @@ const editing_keys = [
   "f",
   "[",
   "]",
-  "D",
+  "Dy",
+  "Dn",
   "u",
   "1",
   "2",
@@ -251,14 +276,14 @@ test "whatever is typed, undo leads back to the start" (choices: Choices) {
 test "whatever came before, u takes back just the last edit" (choices: Choices, last: u8) {
   start = [Pair { left: row_of(2, 300), right: row_of(3, 200) }]
   typed = choices.map(choice => editing_keys[choice % editing_keys.size]).join("")
-  edits = [" ", ".x", ".+", ">", "m", "b", "c", "D", "n2 3\r", ".\r{up}{up}"]
+  edits = [" ", ".x", ".+", ">", "m", "b", "c", "Dy", "n2 3\r", ".\r{up}{up}"]
   edited = typed + edits[last % edits.size]
   before = after(start, typed).0.pairs
   if after(start, edited).0.pairs != before { expect after(start, edited + "u").0.pairs == before }
 }
 
 test "a key that changed nothing doesn't offer an undo" {
-  expect not after([], each("5l1m.xm", "D xD", "D c")).1.contains("undo")
+  expect not after([], each("5l1m.xm", "Dy xDy", "Dy c")).1.contains("undo")
 }
 
 test "whenever a message offers an undo, u takes back that key alone" (choices: Choices) {
