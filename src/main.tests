@@ -456,3 +456,32 @@ test "Left arrows that arrive in two parts delete nothing" {
   Stdin.after(7s, "q")
   expect main() == 0 and saved_set() == pairs
 }
+
+// Types the keys, and returns the screen once they've had their effect.
+fn screen_after(typed: Str) -> Text {
+  Stdin.after(0s, typed)
+  _ = tasks.sleep(300ms)
+  screen()
+}
+
+const out_of_date = "EXPORT OUT OF DATE"
+
+test "an export is called out of date after b, until that's undone or exported" {
+  while_it_runs(() => {
+    expect not screen_after("n8 16\r").contains(out_of_date)
+    expect screen_after("e").contains("Exported") and not screen().contains(out_of_date)
+    expect screen_after("b").contains(out_of_date) and screen().contains("\nBalanced")
+    expect screen_after("\x1b[A").contains(out_of_date)
+    expect not screen_after("u").contains(out_of_date)
+    expect screen_after("b").contains(out_of_date)
+  })
+
+  expect printed().contains("export is out of date")
+
+  while_it_runs(() => {
+    expect screen_after("").contains(out_of_date) and screen().contains("Space places a dot")
+    expect not screen_after("e").contains(out_of_date)
+  })
+
+  expect not printed().contains("out of date")
+}
