@@ -399,7 +399,7 @@ fn act_out(happenings: [Happening]) -> List<(List<u8>, Bool)> {
     }
 
     match happening {
-      :edit_set => Stdin.after(0s, ">")
+      :edit_set => {}  // Its key was scheduled before the program began to wait for one.
       :put_set | :put_other_bytes => {
         body: List<u8> = if happening is :put_set {
           saved.encode([small_pair()]).into_bytes()
@@ -431,6 +431,10 @@ test "whatever happens to set.json, just what came from outside is kept, and the
   happenings: Happenings,
 ) {
   start_with([Pair { ..Pair.empty(), left: row_of(1, 100) }])
+  for i, happening in happenings {
+    if happening is :edit_set { Stdin.after(700ms * (i + 1), ">") }
+  }
+
   Stdin.after(10s, "q")
   (put, exit_code) = tasks.all(() => act_out(happenings), () => main())
   radius = 100 + 25 * happenings.count(happening => happening is :edit_set)
@@ -457,31 +461,86 @@ test "Left arrows that arrive in two parts delete nothing" {
   expect main() == 0 and saved_set() == pairs
 }
 
-// Types the keys, and returns the screen once they've had their effect.
-fn screen_after(typed: Str) -> Text {
-  Stdin.after(0s, typed)
-  _ = tasks.sleep(300ms)
-  screen()
-}
-
 const out_of_date = "EXPORT OUT OF DATE"
 
-test "an export is called out of date after b, until that's undone or exported" {
+// Each step is some keys, a message that they bring, and whether the export is then out of date.
+fn expect_session(steps: [(Str, Str, Bool)]) {
+  for i, (typed, _, _) in steps { Stdin.after(500ms + 1s * i, typed) }
   while_it_runs(() => {
-    expect not screen_after("n8 16\r").contains(out_of_date)
-    expect screen_after("e").contains("Exported") and not screen().contains(out_of_date)
-    expect screen_after("b").contains(out_of_date) and screen().contains("\nBalanced")
-    expect screen_after("\x1b[A").contains(out_of_date)
-    expect not screen_after("u").contains(out_of_date)
-    expect screen_after("b").contains(out_of_date)
+    for (_, message, is_stale) in steps {
+      _ = tasks.sleep(1s)
+      expect screen().contains("\n{message}") and screen().contains(out_of_date) == is_stale
+    }
   })
+}
 
+test "an export is called out of date after b, until that's undone or exported" {
+  expect_session([
+    ("n8 16\r", "Pair 2", false),
+    ("e", "Exported", false),
+    ("b", "Balanced", true),
+    ("\x1b[A", "Pair 2", true),
+    ("u", "Undone", false),
+    ("b", "Balanced", true),
+  ])
   expect printed().contains("export is out of date")
 
+  expect_session([("", "Arrows move", true), ("Den", "Pair 1", true), ("e", "Exported", false)])
+  expect not printed().contains("out of date")
+}
+
+fn is_export_stale(pairs: [Pair]) -> Bool {
+  match (Fs.files.get("study/coordinates.csv"), Fs.files.get("study/report.txt")) {
+    (none, none) => false
+    (some(dots), some(words)) => dots != coordinates(pairs).bytes or words != report(pairs).bytes
+    else => true
+  }
+}
+
+type ExportedFile = missing | right | wrong
+
+// Dot size is matched already, so asking for it changes the set but not the export. Asking for
+// spacing changes only the report.
+table Action | keys: Str {
+  grow       | ">"
+  shrink     | "<"
+  ask_size   | "5m"
+  ask_gaps   | "3m"
+  add_empty  | "n0 0\r"
+  delete     | "Dy"
+  undo       | "u"
+  export     | "e"
+  bad_export | "e"
+}
+
+type Actions = List<(Action, FewChanges)> where it.size <= 6
+
+test "an export is called out of date exactly when it is, whatever is found or done" (
+  dots: ExportedFile,
+  words: ExportedFile,
+  actions: Actions,
+) {
+  sim.set_max_delay(0ms)  // So each look at the screen comes before the next key.
+  start_with([small_pair()])
+  folder.export("study", [small_pair()])
+  for (name, state) in [("coordinates.csv", dots), ("report.txt", words)] {
+    if state is :missing { io.remove("study/{name}") }
+    if state is :wrong { io.save("study/{name}", [255]) }
+  }
+
+  for i, (action, _) in actions { Stdin.after(1100ms + 1s * i, action.keys) }
   while_it_runs(() => {
-    expect screen_after("").contains(out_of_date) and screen().contains("Space places a dot")
-    expect not screen_after("e").contains(out_of_date)
+    _ = tasks.sleep(1s)
+    expect screen().contains(out_of_date) == is_export_stale([small_pair()])
+    for (action, changes) in actions {
+      if action is :bad_export { Fs.failing_changes = [changes] }
+      _ = tasks.sleep(300ms)
+      shown = screen()
+      Fs.failing_changes = []
+      _ = tasks.sleep(700ms)
+      expect shown.contains(out_of_date) == is_export_stale(saved_set())
+    }
   })
 
-  expect not printed().contains("out of date")
+  expect printed().contains("export is out of date") == is_export_stale(saved_set())
 }
