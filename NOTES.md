@@ -21,6 +21,7 @@
 11. Centring keeps the picture's shape: the same dots, of the same sizes, the same distances apart.
 12. Centring changes no measure, and so no match, flag or verdict.
 13. A picture is only called centred if it is.
+14. An export is called out of date exactly when it is.
 
 ## Other rules that a user would notice
 - Two values match if the higher is at most 1% above the lower.
@@ -74,6 +75,8 @@
 - A key that changes nothing isn't a step of undo, and doesn't offer one. There's no redo.
 - `set.json` has lengths in hundredths, and `coordinates.csv` has them in units. An export replaces the last one, and
   doesn't follow later edits. One that's cut short leaves no report, or the last export whole.
+- An exported file that's there but can't be read makes the export out of date. The two files are read on opening, after
+  `e` and at the end.
 - If a save fails, the screen says so and editing goes on. If it still fails at the end, the set is printed, and the
   exit code is 1, unless a signal ended the program.
 - `set.json` is compared byte for byte, before `m` and `b` too. One that the program may not read is a failed save, and

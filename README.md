@@ -98,6 +98,12 @@ New pairs aren't centred, and `m` and `b` can move a picture off centre, so cent
 
 ## Your files
 
+**`e` replaces any files named `coordinates.csv` and `report.txt`** in the folder, without asking, whoever wrote them.
+
+An export is **out of date** if the folder has either of those files, and they aren't both what `e` would write now. The
+screen then says EXPORT OUT OF DATE, and so does a line that's printed after it closes. That follows every edit and
+undo. If something else changes those two files, the screen only notices when you next open the set.
+
 **If something else changes `set.json` while it's open,** as a shared drive might, the program notices at its next save,
 or when it ends. A missing file is written again. A changed one is first kept, byte for byte, as `set.outside-1.json` or
 the next unused number, and then the open set is saved. A warning names the copy, and so does a line that's printed
@@ -154,6 +160,8 @@ The proofs have three limits in common:
   tested.
 - **The coordinates** have one row for each dot of the set, with its exact place and radius, and no other rows.
 - **An export** removes the old report, and then writes those two texts for the whole set. If it fails, it warns.
+- **An export is found out of date** exactly when the files, as they were last read, fit the rule above. Reading them,
+  comparing after each key and showing the warning are only tested.
 - **Saving.** What's saved reads back as the same set. The set is never saved unless `set.json` was read first, or
   was missing. If the last save fails, the whole set is printed.
 - **Outside changes.** Every save, and the end, reads `set.json` first. Bytes that the program doesn't expect there are

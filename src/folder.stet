@@ -1,5 +1,6 @@
 // The files in a set's folder.
 import io
+import ./exported { Contents, Export, Files }
 import ./pair { Pair }
 import ./report { coordinates, report }
 import ./saved
@@ -103,4 +104,19 @@ pub fn export(folder: Path, pairs: [Pair]) {
   io.remove(report_path(folder))
   io.save(coordinates_path(folder), coordinates(pairs))
   io.save(report_path(folder), report(pairs))
+}
+
+// Reads whatever the folder has of an export, and compares it with these pairs.
+pub fn read_export(folder: Path, pairs: [Pair]) -> Export {
+  files = Files {
+    coordinates: contents_of(coordinates_path(folder)),
+    report: contents_of(report_path(folder)),
+  }
+
+  Export.new(files, pairs)
+}
+
+fn contents_of(path: Path) -> Contents {
+  found = read_unless_missing(path) catch _ { return :unreadable }
+  if take found is some(bytes) { :bytes(bytes) } else { :missing }
 }

@@ -8,6 +8,7 @@ import system
 import terminal
 import extra/term_ui as ui
 import ./app { App }
+import ./exported { Export }
 import ./folder
 import ./pair { Pair }
 import ./saved
@@ -44,6 +45,7 @@ type Work {
   on_disk: Frozen<List<Pair>>?,
   // What set.json holds unless it's changed from outside. A failed save may leave either of two.
   expected: Frozen<List<List<u8>>>,
+  last_export: Export,
 }
 
 type Failure { message: LogLine }
@@ -117,18 +119,22 @@ fn Work.save_or_print(edit self, path: Path) {
   claim before Console.print(text) { text == saved.encode(old @app.pairs) }
 
   @save(path) catch e {
-    @print_warnings()
+    @print_warnings(path)
     Console.print(saved.encode(@app.pairs))
     fail Failure { message: "can't save, so keep the text above as set.json: {e}" }
   }
 
-  @print_warnings()
+  @print_warnings(path)
 }
 
 // Repeats the warnings that still matter once the screen has closed.
-fn Work.print_warnings(self) {
+fn Work.print_warnings(self, path: Path) {
   for name in @app.outside_copies {
     print_warning("set.json was changed from outside, and that version is kept as {name}")
+  }
+
+  if folder.read_export(path, @app.pairs).is_out_of_date {
+    print_warning("the export is out of date, so open the set again and press e")
   }
 }
 
@@ -157,7 +163,8 @@ fn open(path: Path) -> Work {
   }
 
   app = App.new(pairs, Random.below(Int.max_value()))
-  Work { app, on_disk: Frozen.of(pairs), expected: one_of([bytes]) }
+  last_export = folder.read_export(path, app.pairs)
+  Work { app, on_disk: Frozen.of(pairs), expected: one_of([bytes]), last_export }
 }
 
 // Takes over the terminal, runs the view until it ends, and then puts the terminal back.
@@ -165,8 +172,15 @@ fn run_on_screen(edit work: Work, path: Path) -> ui.Ending {
   (ending, received) = terminal.full_screen(time_to_stop, screen => with ScreenIo = screen.io() {
     options = ui.Options { uses_mouse: false, uses_alt: false }
     ui.run(edit work, options, (edit draft, edit provider) => with ui.View = edit provider {
-      view.show(edit draft.app)
-      if ui.is_pressed(:char('e')) { export(edit draft.app, path) }
+      draft.last_export.compare_with(draft.app.pairs)
+      view.show(edit draft.app, draft.last_export.is_out_of_date)
+      if ui.is_pressed(:char('e')) {
+        export(edit draft.app, path)
+
+        // One that failed may still have changed the files.
+        draft.last_export = folder.read_export(path, draft.app.pairs)
+      }
+
       draft.autosave(path)
     })
   }) catch e {

@@ -489,6 +489,11 @@ test "an export is called out of date after b, until that's undone or exported" 
   expect not printed().contains("out of date")
 }
 
+test "an export that can't be read is out of date, and doesn't stop the set from opening" {
+  io.make_folders("study/coordinates.csv")
+  expect_session([("", "Arrows move", true), ("e", "NOT EXPORTED", true)])
+}
+
 fn is_export_stale(pairs: [Pair]) -> Bool {
   match (Fs.files.get("study/coordinates.csv"), Fs.files.get("study/report.txt")) {
     (none, none) => false

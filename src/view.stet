@@ -18,8 +18,14 @@ const caution = Style { color: :yellow }
 const warning = Style { color: :red, bold: true }
 
 // This runs again after every key or timer, so the state is only changed inside a handler.
-pub fn show(edit app: App) {
+pub fn show(edit app: App, is_export_out_of_date: Bool = false) {
   ui.with_size((columns, rows) => panels(app, columns, rows))
+
+  // This comes and goes often, so it's above the table, which then stays where it is.
+  if is_export_out_of_date {
+    ui.label("EXPORT OUT OF DATE", style: warning, align: :center)
+  }
+
   measures(app)
   ui.column(height: :fixed(2), () => status(app))
   if app.save_problem is some(problem) { ui.label("NOT SAVED: {problem}", style: warning) }

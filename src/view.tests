@@ -489,3 +489,12 @@ test "centring both panels keeps the lock, the match and the report" {
   expect app.locked == :area and app.pair().status(:area) == :matched
   expect app.pair().asked == [:area] and report(app.pairs) == report(before.pairs)
 }
+
+test "no warning hides another, or a message of two lines" {
+  var app = App.new([small_pair()], 1), session = ui.Session.new((80, 24))
+  app.warn("word ".repeat(28) + "last")
+  (app.save_problem, app.outside_copies) = ("the disk is full", ["set.outside-1.json"])
+  frame = session.render((edit provider) => with ui.View = edit provider { show(edit app, true) })
+  expect frame.text()
+    .contains(each("EXPORT OUT OF DATE", "word last", "NOT SAVED", "set.outside-1.json", "q quit"))
+}
