@@ -498,3 +498,45 @@ test "no warning hides another, or a message of two lines" {
   expect frame.text()
     .contains(each("EXPORT OUT OF DATE", "word last", "NOT SAVED", "set.outside-1.json", "q quit"))
 }
+
+// The row of the last pair's table in the report.
+fn report_row(app: App, measure: Measure) -> Text {
+  rows = report_lines(app, measure.label)
+  rows[rows.size - 2].words().list().join(" ")
+}
+
+test "equal dots are as far apart in their totals as in their numbers" {
+  (typed, apart) = each(
+    ("", "100.0%"),
+    ("n4 8\r", "100.0%"),
+    ("n16 32\r", "100.0%"),
+    ("n8 12\r", "50.0%"),
+    ("n3 4\r", "33.3%"),
+  )
+
+  (app, screen) = after([], typed)
+  expect table_words(screen, "apart").starts_with("apart {apart} {apart} ")
+  expect report_row(app, each(Measure.area, :outline)).ends_with(" {apart} not matched")
+}
+
+test "10 dots against 11 don't lean strongly, and so don't balance a strong lean" {
+  expect table_words(after([], "\t<<<<").1, "apart").starts_with("apart 12.5% ")
+  (app, screen) = after([], "\t<<<<n10 11\r")
+  expect table_words(screen, "apart").starts_with("apart 10.0% ")
+  expect report_lines(app, "UNBALANCED total area")
+    == ["UNBALANCED total area: higher in 1 (0 strong), lower in 1 (1 strong)"]
+}
+
+test "a percentage near an edge agrees with the match and the lean" {
+  (radius, others, apart, leans) = each(
+    (300, "303", "1.0% matched", "higher in 0 (0 strong)"),
+    (2500, "2526", "1.1% not matched", "higher in 0 (0 strong)"),
+    (2500, "1375 1376", "10.1% not matched", "higher in 1 (1 strong)"),
+  )
+
+  radii = others.words().filter_map(word => word.to_int())
+  dots = List.filled_by(radii.size, i => (3000 + 4000 * i, 5000, radii[i]))
+  (app, _) = after([Pair { left: panel_of([(5000, 5000, radius)]), right: panel_of(dots) }], "")
+  expect report_row(app, :outline).ends_with(" {apart}")
+  expect report(app.pairs).contains("total outline: {leans}")
+}
