@@ -51,11 +51,27 @@ pub table Status | label: Str {
   unmatched      | "not matched"
 }
 
+// This panel's side of its ratio to the other. For the measures that go by the radii, π cancels, so
+// it comes straight from the dots, with no rounding.
+spec fn share(panel: Panel, other: Panel, measure: Measure) -> Int? {
+  value = try panel.value(measure)
+  match measure {
+    :area => panel.dots.sum(dot => dot.radius * dot.radius)
+    :outline => panel.dots.sum(dot => Int(dot.radius))
+    :size => panel.dots.sum(dot => dot.radius * dot.radius) * other.dots.size
+    :spacing | :band => value
+  }
+}
+
+pub spec fn is_within(pair: Pair, measure: Measure, percent: Int) -> Bool {
+  share(pair.left, pair.right, measure) is some(a)
+    and share(pair.right, pair.left, measure) is some(b)
+    and 100 * a <= (100 + percent) * b
+    and 100 * b <= (100 + percent) * a
+}
+
 pub spec fn is_within_one_percent(pair: Pair, measure: Measure) -> Bool {
-  pair.left.value(measure) is some(a)
-    and pair.right.value(measure) is some(b)
-    and 100 * a <= 101 * b
-    and 100 * b <= 101 * a
+  is_within(pair, measure, 1)
 }
 
 pub fn Pair.status(self, measure: Measure) -> Status {

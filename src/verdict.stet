@@ -1,17 +1,14 @@
 // Says whether a measure leans each way about as often, and as strongly, across a whole set.
 import ./cue { Lean, finds_larger }
 import ./measure { Measure, is_match }
-import ./pair { Pair, is_within_one_percent }
+import ./pair { Pair, is_within, is_within_one_percent }
 
 pub spec fn leans(pair: Pair, measure: Measure, way: Lean) -> Bool {
   finds_larger(pair, measure, way) and not is_within_one_percent(pair, measure)
 }
 
 pub spec fn leans_strongly(pair: Pair, measure: Measure, way: Lean) -> Bool {
-  finds_larger(pair, measure, way)
-    and pair.left.value(measure) is some(left)
-    and pair.right.value(measure) is some(right)
-    and (100 * left > 110 * right or 100 * right > 110 * left)
+  finds_larger(pair, measure, way) and not is_within(pair, measure, 10)
 }
 
 spec fn are_even(a: Int, b: Int) -> Bool {
