@@ -22,6 +22,7 @@
 12. Centring changes no measure, and so no match, flag or verdict.
 13. A picture is only called centred if it is.
 14. An export is called out of date exactly when it is.
+15. A percentage that's shown never contradicts a match or a strong lean.
 
 ## Other rules that a user would notice
 - Two values match if the higher is at most 1% above the lower.

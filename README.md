@@ -60,6 +60,13 @@ needs pairs that lean different ways.
 
 Values are compared to four decimal places and shown to two, so two that look the same can still raise a flag.
 
+In total area, total outline and dot size, matches, strong leans and percentages come straight from the radii, so
+rounding leaves no margin: exactly 1% apart is a match, and exactly 10% apart isn't strong. In spacing and band area they
+go by the four-place values, which can shift a ratio by up to about 0.02% for the smallest dots and gaps.
+
+Percentages are shown to the nearest tenth. But values that don't match show at least 1.1%, and those that are more than
+10% apart show at least 10.1%.
+
 ## Balance
 
 A set with no flags can still give the answer away in eleven pairs of twelve, so each measure also gets a verdict.
@@ -126,8 +133,8 @@ itself can be missed, and lost.
 
 The proofs have three limits in common:
 - They don't rule out a crash.
-- Matches, flags, balance and the lock go by the program's own values, rounded to four places. That its value for band
-  area is the true area is only tested.
+- Flags and the lock go by the program's own values, rounded to four places. So do matches and balance in spacing and
+  band area. That its value for band area is the true area is only tested.
 - They cover the words for a status, a flag or a verdict. That those appear in the right place on the screen, or under
   the right pair in the report, is only tested.
 
@@ -187,6 +194,7 @@ The proofs have three limits in common:
   band area, in a lone pair or under a lock on spacing, when a panel has four dots or fewer.
 - That `c` centres a picture whenever there's room, takes the cursor along, puts down a carried dot and is one step of undo.
 - How far a lock drifts, in one layout only. That one stays within 0.2% over 100 presses, but others drift further.
+- That a percentage which is shown is the nearest tenth that agrees with the match and the lean.
 - The report's tallies and the counts in its verdicts, against a plain count, and the figures in each pair's table.
 - That a key which you type reaches its action, editing by hand, undo, the numbers of dots in a new pair, and that only
   `y` deletes one.

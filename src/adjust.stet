@@ -1,6 +1,6 @@
 // Adjusts one panel of a pair toward the other, and says what that may and may not change.
 import ./lock { Lock }
-import ./measure { Measure }
+import ./measure { Measure, are_within_one_percent }
 import ./pair { Pair, Side, is_within_one_percent }
 import ./panel { Panel }
 import ./search { Goal, closest }
@@ -53,15 +53,33 @@ pub fn adjusted(pair: Pair, side: Side, measure: Measure, locked: Measure? = non
 
   var asking = pair
   asking.asked.push_unique(measure)
-  value = pair.panel(side.other()).value(measure) else return asking
+  other = pair.panel(side.other())
+  (some(value), some(exact)) = (other.value(measure), other.exact(measure)) else return asking
   lock = if locked is some(kept) and kept != measure { lock_on(pair, side, kept) } else { none }
-  asking.with_panel(side, closest(pair.panel(side), Goal { measure, value }, lock))
+  after = asking.with_panel(side, closest(pair.panel(side), Goal { measure, value, exact }, lock))
+  prove every kept: Measure {
+    if locked == kept and is_within_one_percent(pair, kept) { is_within_one_percent(after, kept) }
+  } by {
+    matches_from_either_side(pair, side, kept)
+    matches_from_either_side(after, side, kept)
+  }
+
+  after
+}
+
+proof fn matches_from_either_side(pair: Pair, side: Side, measure: Measure) {
+  claim is_within_one_percent(pair, measure)
+    == (pair.panel(side).exact(measure) is some(own)
+      and pair.panel(side.other()).exact(measure) is some(other)
+      and are_within_one_percent(own, other))
 }
 
 // Returns none if the panel lacks the measure, so that there's nothing to keep.
 pub fn lock_on(pair: Pair, side: Side, measure: Measure) -> Lock? {
   value = try pair.panel(side).value(measure)
-  Lock { measure, value, partner: pair.panel(side.other()).value(measure) }
+  is_matched = pair.status(measure) == :matched
+  partner = if is_matched { pair.panel(side.other()).exact(measure) } else { none }
+  Lock { measure, value, partner }
 }
 
 // However many adjustments follow, of either panel, a locked measure that was matched stays

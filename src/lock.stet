@@ -1,15 +1,15 @@
 // Keeps one measure of a panel where it is while another is adjusted.
 import ./knob { Draft, Knob, knobs_for }
-import ./measure { Amount, Measure, is_match }
+import ./measure { Amount, Exact, Measure, is_match }
 import ./panel { Panel }
 
-// `value` is the measure before the adjustment, and `partner` is the other panel's.
-pub data Lock { measure: Measure, value: Amount, partner: Amount? }
+// `value` is the measure before the adjustment. `partner` is the other panel's, if the two matched.
+pub data Lock { measure: Measure, value: Amount, partner: Exact? }
 
 // The measure may move by 0.1%, since dots come in whole hundredths, but not out of a match.
 pub fn Lock.holds_in(self, panel: Panel) -> Bool {
   now = panel.value(@measure) else return false
-  if @partner is some(other) and is_match(@value, other) and not is_match(now, other) {
+  if @partner is some(other) and panel.exact(@measure) is some(own) and not is_match(own, other) {
     return false
   }
 

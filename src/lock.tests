@@ -1,7 +1,9 @@
+import ./adjust { lock_on }
+import ./pair { Pair }
 import ./samples { row_of }
 
-// The panel's total area is 100.5310.
-fn holds(was: Amount, partner: Amount?) -> Bool {
+// The panel's total area is 100.5310, and its squared radii add up to 320,000 hundredths squared.
+fn holds(was: Amount, partner: Exact?) -> Bool {
   Lock { measure: :area, value: was, partner }.holds_in(row_of(2, 400))
 }
 
@@ -11,6 +13,9 @@ test "a lock allows 0.1% either way, and no more" {
 }
 
 test "a lock doesn't allow even that, if it would cost a match" {
-  expect holds(1_005_000, 995_357) and not holds(1_005_000, 995_356)
-  expect holds(1_005_000, 500_000)
+  expect holds(1_005_000, Exact { total: 316_832 })
+  expect not holds(1_005_000, Exact { total: 316_831 })
+
+  unmatched = Pair { left: row_of(2, 400), right: row_of(1, 400) }
+  expect lock_on(unmatched, :left, :area) is some(lock) and lock.holds_in(unmatched.left)
 }

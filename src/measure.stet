@@ -16,8 +16,24 @@ pub table Measure | label: Str      | meaning: Str {
 // outline of about 160 million.
 pub type Amount = Int where 0 <= it <= 1_000_000_000
 
+// A panel has room for about 5,000 of the smallest dots.
+pub type DotCount = Int where 0 <= it <= 10_000
+
+// A value as it's used in a ratio, which is `total` / `count`. The measures that go by the radii
+// leave out their constant factor, such as π, and so need no rounding. The others use their Amount.
+pub data Exact { total: Amount, count: DotCount = 1 }
+
 // Spacing needs two dots, and size needs one.
-pub type Readings { area: Amount, outline: Amount, spacing: Amount?, band: Amount, size: Amount? }
+pub type Readings {
+  area: Amount,
+  outline: Amount,
+  spacing: Amount?,
+  band: Amount,
+  size: Amount?,
+  count: DotCount,
+  radii: Amount,
+  squared_radii: Amount,
+}
 
 // The dots' own lengths are in hundredths, so their squares are in ten-thousandths already.
 const per_hundredth = 100
@@ -43,17 +59,25 @@ pub spec fn is_reading(reading: Amount?, measure: Measure, dots: [Dot]) -> Bool 
   }
 }
 
+pub spec fn has_sums_of(readings: Readings, dots: [Dot]) -> Bool {
+  readings.count == dots.size
+    and readings.radii == dots.sum(dot => Int(dot.radius))
+    and readings.squared_radii == dots.sum(dot => dot.radius * dot.radius)
+}
+
 // The dots mustn't overlap.
 pub fn Readings.of(dots: [Dot]) -> Readings {
   claim every measure: Measure { is_reading(result.get(measure), measure, dots) }
+  claim has_sums_of(result, dots)
   claim if result.get(:spacing) is some(spacing) {
     (F64(spacing) - nearest_gaps(dots).sum() / F64(dots.size) * 100.0).abs() <= 0.51
   }
 
+  radii = dots.sum(dot => Int(dot.radius))
   squared_radii = dots.sum(dot => dot.radius * dot.radius)
   Readings {
     area: area_per(1, squared_radii),
-    outline: circumference(dots.sum(dot => Int(dot.radius))),
+    outline: circumference(radii),
     spacing: if dots.size < 2 {
       none
     } else {
@@ -61,6 +85,9 @@ pub fn Readings.of(dots: [Dot]) -> Readings {
     },
     band: rounded(band.area(band.around(in_corner(dots)))),
     size: if dots.is_empty() { none } else { area_per(dots.size, squared_radii) },
+    count: dots.size,
+    radii,
+    squared_radii,
   }
 }
 
@@ -136,6 +163,16 @@ pub fn Readings.get(self, measure: Measure) -> Amount? {
   }
 }
 
+pub fn Readings.exact(self, measure: Measure) -> Exact? {
+  amount = try @get(measure)
+  match measure {
+    :area => Exact { total: @squared_radii }
+    :outline => Exact { total: @radii }
+    :size => Exact { total: @squared_radii, count: @count }
+    :spacing | :band => Exact { total: amount }
+  }
+}
+
 // Whether `gap` is the least from one dot to any other among the first `count`. It's infinite if
 // there's no other.
 spec fn is_least_gap(gap: F64, dots: [Dot], from: Int, count: Int) -> Bool {
@@ -184,18 +221,44 @@ pub fn amount_text(amount: Amount?) -> Text {
   if amount is some(known) { hundredths((known + per_hundredth / 2) / per_hundredth) } else { "-" }
 }
 
-// Two values match if neither is more than 1% above the other.
-pub fn is_match(a: Amount, b: Amount) -> Bool {
-  claim result == (100 * a <= 101 * b and 100 * b <= 101 * a)
+// Two whole numbers that are in the same ratio as the two values.
+fn ratio(a: Exact, b: Exact) -> (Int, Int) { (a.total * b.count, b.total * a.count) }
 
-  (a - b).abs() * 100 <= min(a, b)
+pub spec fn are_within_one_percent(a: Exact, b: Exact) -> Bool {
+  (x, y) = (a.total * b.count, b.total * a.count)
+  100 * x <= 101 * y and 100 * y <= 101 * x
 }
 
-// Says how far the higher value is above the lower, as in "2.5%". It rounds up, so that values that
-// don't match are never shown as 1.0% apart. It's none if only the lower value is zero.
-pub fn percent_apart(a: Amount, b: Amount) -> Text? {
-  if a == b { return "0.0%" }
-  if min(a, b) == 0 { return none }
-  tenths = ((a - b).abs() * 1000).ceil_div(min(a, b))
+// Two values match if neither is more than 1% above the other.
+pub fn is_match(a: Exact, b: Exact) -> Bool {
+  claim result == are_within_one_percent(a, b)
+
+  (x, y) = ratio(a, b)
+  (x - y).abs() * 100 <= min(x, y)
+}
+
+// Whether one value is more than 10% above the other, which makes a lean strong.
+pub fn are_far_apart(a: Exact, b: Exact) -> Bool {
+  (x, y) = ratio(a, b)
+  (x - y).abs() * 10 > min(x, y)
+}
+
+// Says how far the higher value is above the lower, as in "2.5%". That's to the nearest tenth, but
+// never rounded down to 1.0% or 10.0%. It's none if only the lower value is zero.
+pub fn percent_apart(a: Exact, b: Exact) -> Text? {
+  (x, y) = ratio(a, b)
+  if x == y { return "0.0%" }
+  if min(x, y) == 0 { return none }
+  tenths = tenths_above(min(x, y), max(x, y))
   "{tenths / 10}.{tenths % 10}%"
+}
+
+fn tenths_above(low: Int, high: Int) -> Size {
+  require 0 < low <= high
+  claim (result <= 10) == (100 * high <= 101 * low)
+  claim (result <= 100) == (100 * high <= 110 * low)
+
+  excess = (high - low) * 1000
+  nearest = (excess + low / 2) / low
+  if nearest is 10 | 100 and excess > nearest * low { nearest + 1 } else { nearest }
 }

@@ -1,5 +1,5 @@
 // Two panels that are shown together, and how they compare.
-import ./measure { Amount, Measure, is_match, percent_apart }
+import ./measure { Amount, Exact, Measure, is_match, percent_apart }
 import ./panel { Panel }
 
 pub type Side = left | right
@@ -40,8 +40,12 @@ pub fn Pair.values(self, measure: Measure) -> (Amount, Amount)? {
   (try @left.value(measure), try @right.value(measure))
 }
 
+pub fn Pair.exact_values(self, measure: Measure) -> (Exact, Exact)? {
+  (try @left.exact(measure), try @right.exact(measure))
+}
+
 pub fn Pair.percent_apart(self, measure: Measure) -> Text? {
-  (left, right) = try @values(measure)
+  (left, right) = try @exact_values(measure)
   percent_apart(left, right)
 }
 
@@ -79,6 +83,6 @@ pub fn Pair.status(self, measure: Measure) -> Status {
   claim (result == :not_reached)
     == (@asked.has(measure) and not is_within_one_percent(self, measure))
 
-  if @values(measure) is some((left, right)) and is_match(left, right) { return :matched }
+  if @exact_values(measure) is some((left, right)) and is_match(left, right) { return :matched }
   if @asked.has(measure) { :not_reached } else { :unmatched }
 }

@@ -1,7 +1,9 @@
 // One picture of dots. Every Panel comes from `Panel.of`, so its rule covers dots that were placed
 // by hand, adjusted or read from a file.
 import ./dot { Dot, is_same_shape, panel_size }
-import ./measure { Amount, Measure, Readings, is_reading, same_shape_reads_alike }
+import ./measure {
+  Amount, Exact, Measure, Readings, has_sums_of, is_reading, same_shape_reads_alike,
+}
 
 // A Panel never changes, so its readings are taken once.
 pub type Panel { pub readonly dots: List<Dot>, readings: Readings }
@@ -15,6 +17,7 @@ pub type Panel { pub readonly dots: List<Dot>, readings: Readings }
   // The readings are those of these dots, and are never left over from others.
   claim Readings.of(@dots) returns _ and @readings == Readings.of(@dots)
   claim every measure: Measure { is_reading(@readings.get(measure), measure, @dots) }
+  claim has_sums_of(@readings, @dots)
 
 spec fn is_inside(dot: Dot) -> Bool {
   dot.x - dot.radius > 0
@@ -58,7 +61,7 @@ pub fn Panel.of(take dots: List<Dot>) -> Panel {
 
 pub fn Panel.count(self) -> Size { @dots.size }
 
-// Every claim about a match, a lock or a flag is in terms of this.
+// This is what's shown, locked and flagged.
 pub fn Panel.value(self, measure: Measure) -> Amount? {
   claim result == Readings.of(@dots).get(measure)
   claim is_reading(result, measure, @dots)
@@ -66,9 +69,13 @@ pub fn Panel.value(self, measure: Measure) -> Amount? {
   @readings.get(measure)
 }
 
+// This is what's matched, and what leans and percentages go by.
+pub fn Panel.exact(self, measure: Measure) -> Exact? { @readings.exact(measure) }
+
 pub proof fn same_shape_has_same_values(before: Panel, after: Panel) {
   require is_same_shape(before.dots, after.dots)
   claim every measure: Measure { after.value(measure) == before.value(measure) }
+  claim every measure: Measure { after.exact(measure) == before.exact(measure) }
 
   same_shape_reads_alike(before.dots, after.dots)
 }

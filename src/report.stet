@@ -365,7 +365,8 @@ fn definitions() -> List<Text> {
 
   Measure.all.map(measure => "{measure.label.pad_end(14)} {measure.meaning}") + [
     "A panel is 100 units square. Values match if they're at most 1% apart.",
-    "They're compared to four decimal places, and shown to two.",
+    "They're compared to four decimal places, and shown to two. How far apart",
+    "they are in total area, total outline and dot size is judged exactly.",
     "A pair can't say if its numbers are equal, or a panel has too few dots",
     "for the measure. Such pairs neither raise a flag nor clear one.",
     "A pair leans as its panel with more dots does, unless it's matched or",

@@ -42,7 +42,7 @@ test "a whole report" {
       FLAG band area: higher with more dots in 2 of 2
 
     Matches that were asked for and not reached
-      NOT REACHED in pair 1: band area, 2.4% apart
+      NOT REACHED in pair 1: band area, 2.3% apart
       NOT REACHED in pair 2: spacing, too few dots
 
     Whether each measure leans both ways evenly
@@ -63,11 +63,11 @@ test "a whole report" {
 
     Pair 1: 2 left, 4 right
                           left      right      apart
-      total area        100.53      50.77      98.1%  not matched
+      total area        100.53      50.77      98.0%  not matched
       total outline      50.27      50.52       0.5%  matched
       spacing             2.00       5.98     199.0%  not matched
-      band area         130.27     133.29       2.4%  NOT REACHED
-      dot size           50.27      12.69     296.1%  not matched
+      band area         130.27     133.29       2.3%  NOT REACHED
+      dot size           50.27      12.69     296.0%  not matched
 
     Pair 2: 3 left, 1 right
     """)

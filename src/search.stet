@@ -1,7 +1,7 @@
 // Searches for a layout of one panel that brings a measure to a goal.
 import ./knob { Draft, Knob, knobs_for }
 import ./lock { Lock }
-import ./measure { Amount, Measure, is_match }
+import ./measure { Amount, Exact, Measure, is_match }
 import ./panel { Panel }
 
 const first_step = 0.25
@@ -14,12 +14,13 @@ const rounds = 8
 // panels with hundreds of dots get that far.
 const max_work = 400_000_000
 
-pub data Goal { measure: Measure, value: Amount }
+// The search steers by `value`, and `exact` decides whether it has found a match.
+pub data Goal { measure: Measure, value: Amount, exact: Exact }
 
 fn Goal.is_exact_in(self, panel: Panel) -> Bool { panel.value(@measure) == @value }
 
 fn Goal.is_met_by(self, panel: Panel) -> Bool {
-  panel.value(@measure) is some(value) and is_match(value, @value)
+  panel.exact(@measure) is some(own) and is_match(own, @exact)
 }
 
 // Returns whether `to` is closer than `from`, by at least this share of the measure.

@@ -1,6 +1,6 @@
 // Says whether a measure leans each way about as often, and as strongly, across a whole set.
 import ./cue { Lean, finds_larger }
-import ./measure { Measure, is_match }
+import ./measure { Measure, are_far_apart, is_match }
 import ./pair { Pair, is_within, is_within_one_percent }
 
 pub spec fn leans(pair: Pair, measure: Measure, way: Lean) -> Bool {
@@ -35,9 +35,9 @@ pub fn tilt(pair: Pair, measure: Measure) -> Tilt {
   claim (result is :strongly_higher) == leans_strongly(pair, measure, :higher)
   claim (result is :strongly_lower) == leans_strongly(pair, measure, :lower)
 
-  (left, right) = pair.values(measure) else return :level
+  (left, right) = pair.exact_values(measure) else return :level
   if is_match(left, right) { return :level }
-  is_strong = (left - right).abs() * 10 > min(left, right)
+  is_strong = are_far_apart(left, right)
   match cue.lean(pair, measure) {
     some(:higher) => if is_strong { :strongly_higher } else { :higher }
     some(:lower) => if is_strong { :strongly_lower } else { :lower }

@@ -96,7 +96,7 @@ test "the measures follow each edit" {
   (_, screen) = from_blank(" \t {right.repeat(4)} +")
   expect table_words(screen, "left") == "left 28.27 18.85 - 28.27 28.27"
   expect table_words(screen, "right") == "right 61.46 39.27 3.75 93.25 30.73"
-  expect table_words(screen, "apart") == "apart 117.4% 108.4% - 229.8% 8.7%"
+  expect table_words(screen, "apart") == "apart 117.4% 108.3% - 229.8% 8.7%"
 }
 
 test "a locked band area doesn't run into the spacing beside it" {
