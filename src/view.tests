@@ -540,3 +540,15 @@ test "a percentage near an edge agrees with the match and the lean" {
   expect report_row(app, :outline).ends_with(" {apart}")
   expect report(app.pairs).contains("total outline: {leans}")
 }
+
+test "m against an empty panel records each request, and changes no dot" {
+  pair = Pair { ..small_pair(), right: Panel.empty() }
+  var typed = ""
+  for measure in Measure.all {
+    typed += "{Int(measure) + 1}m"
+    (app, screen) = after([pair], typed)
+    expect screen.contains("NOT REACHED: {measure.label}. A panel has too few dots.")
+    expect report_lines(app, "NOT REACHED").size == Int(measure) + 1
+    expect app.pair().left.dots == pair.left.dots
+  }
+}
