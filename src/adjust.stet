@@ -13,6 +13,10 @@ spec fn is_no_further_apart(before: Pair, after: Pair, measure: Measure) -> Bool
   }
 }
 
+spec fn has_some(panel: Panel, measure: Measure) -> Bool {
+  panel.dots.size > 0 and panel.value(measure) is not none
+}
+
 // The measure has moved by no more than 0.1%.
 pub spec fn is_kept(before: Panel, after: Panel, measure: Measure) -> Bool {
   if before.value(measure) is some(was) {
@@ -40,6 +44,9 @@ pub spec fn is_fair_adjustment(
   after.left.dots.size == before.left.dots.size
     and after.right.dots.size == before.right.dots.size
     and (if side is :left { after.right == before.right } else { after.left == before.left })
+    // Dots only change if there's something to match.
+    and ((has_some(before.left, measure) and has_some(before.right, measure))
+      or (after.left == before.left and after.right == before.right))
     and is_no_further_apart(before, after, measure)
     and (if locked is some(kept) { keeps_lock(before, after, measure, kept) })
     // So a miss is reported as not reached, and earlier requests aren't forgotten.
