@@ -38,7 +38,8 @@
   hundredths of a unit.
 - Spacing needs two dots, and dot size needs one. A pair that lacks a measure, or whose numbers are equal, neither
   raises that flag nor clears it. One pair in which the values are exactly equal does clear it.
-- A match that's out of reach leaves the closest layout that was found. If that gains under 1%, the dots stay put.
+- A match that's out of reach leaves the closest layout that was found. If that gains under 1%, or the other panel is
+  empty, the dots stay put.
 - A pair remembers each match that was asked for, unless that's undone. If a later edit or match spoils one, it's
   shown as not reached.
 - `m` may move and resize any of the panel's dots. It tries resizing or spreading them all alike first, and

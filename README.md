@@ -143,6 +143,7 @@ The proofs have three limits in common:
   are within 0.000051 of their formulas. So is spacing, apart from the computer's tiny rounding of each gap and their sum.
 - **The `m` key** keeps the number of dots, the other panel and every other pair, and never widens the difference between
   the two values. Its message begins with "Matched" if they're then within 1%, and otherwise with "NOT REACHED".
+  If either panel is empty or lacks the measure, no dot changes.
 - **The main screen's keys.** Only `l` changes the lock, and only `b` and `u` can change a pair that isn't shown. Only
   `u` can take away a pair, or more than one dot of a panel. The proof leaves out `e`, and the boxes that add and delete
   a pair.

@@ -61,6 +61,9 @@ pub fn adjusted(pair: Pair, side: Side, measure: Measure, locked: Measure? = non
   var asking = pair
   asking.asked.push_unique(measure)
   other = pair.panel(side.other())
+
+  // An empty panel's totals are zero, which no dots could ever reach.
+  if other.count() == 0 { return asking }
   (some(value), some(exact)) = (other.value(measure), other.exact(measure)) else return asking
   lock = if locked is some(kept) and kept != measure { lock_on(pair, side, kept) } else { none }
   after = asking.with_panel(side, closest(pair.panel(side), Goal { measure, value, exact }, lock))

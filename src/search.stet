@@ -45,6 +45,7 @@ pub fn closest(panel: Panel, goal: Goal, lock: Lock?) -> Panel {
   claim if lock is some(held) and held.holds_in(panel) { held.holds_in(result) }
   claim is_no_further(goal, panel, result)
   claim if goal.is_met_by(panel) { result == panel }
+  claim if panel.count() == 0 or panel.value(goal.measure) is none { result == panel }
 
   if goal.is_met_by(panel) { return panel }
   var best = Draft.of(panel), work = 0
