@@ -1,9 +1,7 @@
 # Notes
 
 ## Open questions about the spec
-- **What should `c` do if the slide would push a dot off the panel?** The ticket doesn't say, and rule 2 forbids it. I
-  have `c` move no dot and warn "No room", as other edits by hand do. It could instead slide as far as there's room for.
-  This happens to about one newly scattered panel of 8 in 60.
+None.
 
 ## Rules that must always hold
 1. Adjusting never adds or removes a dot.

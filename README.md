@@ -98,8 +98,9 @@ A picture that sits off to one side draws the eye. **`c`** slides all of the cur
 that the average of their centres is at 50, 50, to the nearest hundredth. Each dot counts once, whatever its size. No
 measure changes, so neither does any match, flag or verdict, and one `u` takes it back.
 
-If the slide would push a dot off the panel, or within 0.5 of its edge, `c` says "No room" and no dot moves. Carry the
-dot that's furthest from the others toward them, and press `c` again.
+If the slide would push a dot off the panel, or within 0.5 of its edge, `c` says "No room" and no dot moves. That's
+common after matching spacing or band area, which can spread the dots to the edges. Carry the dot that's furthest from
+the others toward them, press `c` again, and check that the match still holds.
 
 New pairs aren't centred, and `m` and `b` can move a picture off centre, so centre last.
 
@@ -173,8 +174,8 @@ The proofs have three limits in common:
 - **Saving.** What's saved reads back as the same set. The set is never saved unless `set.json` was read first, or
   was missing. If the last save fails, the whole set is printed.
 - **Outside changes.** Every save, and the end, reads `set.json` first. Bytes that the program doesn't expect there are
-  saved over only once they're in a new file, and no others are copied. That it expects just what it last read or wrote,
-  and that you're shown the copy's name, is only tested.
+  saved over only once they're in a new file, and no others are copied. That it expects just what it last read, wrote
+  or tried to write, and that you're shown the copy's name, is only tested.
 
 **Checked each time,** with a proof that the check is right and that nothing gets around it:
 - No two dots touch and none is off its panel, whether they were placed, adjusted or read from a file.
