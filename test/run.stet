@@ -102,6 +102,19 @@ fn fullest_panel() {
   expect_dots(4940 + 2470)
 }
 
+// The fullest panel's set.json is replaced while it's open, and then its pair is deleted.
+fn outside_change() {
+  theirs = io.read_text("study/set.json") + " "
+  var window = Window.open()
+  window.press("", "4,940 dots")
+  io.save("study/set.json", theirs)
+  window.press("D", "It has 4,940 dots on the left and 2,470 on the right.")
+  window.press("y", "EXPORT OUT OF DATE")
+  window.press("", "set.outside-1.json")
+  window.expect_exit("uq", 0)
+  if io.read_text("study/set.outside-1.json") != theirs { panic("the copy isn't exact") }
+}
+
 // Each search of the fullest panel is slow, and no timer runs until all of the keys are done.
 fn edit_before_searches() {
   before = io.read("study/set.json")
@@ -152,5 +165,6 @@ fn main() {
   largest_promised_set()
   slowest_set()
   fullest_panel()
+  outside_change()
   edit_before_searches()
 }
