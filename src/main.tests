@@ -549,3 +549,43 @@ test "an export is called out of date exactly when it is, whatever is found or d
 
   expect printed().contains("export is out of date") == is_export_stale(saved_set())
 }
+
+test "the lock, the picked measure and the undo history aren't saved" {
+  start_with([small_pair()])
+  Stdin.after(1s, "3lcq")
+  expect main() == 0 and saved_set() != [small_pair()]
+
+  Stdin.after(1s, "u")
+  while_it_runs(() => {
+    _ = tasks.sleep(2s)
+    expect screen().contains("▶1 total area") and screen().contains("There's nothing to undo.")
+
+    // The only "lock" is in the row of keys.
+    expect screen().count("lock") == 1 and screen().contains("l lock")
+  })
+}
+
+test "a set.json with no pairs opens as a new set, and isn't copied" {
+  start_with([])
+  io.save("study/set.json", `{"pairs": []}`)
+  while_it_runs(() => {
+    _ = tasks.sleep(1s)
+    expect screen().contains("left: 8 dots") and screen().contains("right: 16 dots")
+  })
+
+  expect saved_counts() == [(8, 16)] and io.list_names("study") == ["set.json"]
+}
+
+test "a report that's removed from outside is noticed at the end, and not on the screen" {
+  start_with([small_pair()])
+  Stdin.after(1s, "e")
+  Stdin.after(3s, "\x1b[A")
+  while_it_runs(() => {
+    _ = tasks.sleep(2s)
+    io.remove("study/report.txt")
+    _ = tasks.sleep(2s)
+    expect screen().contains("Cursor at 50.00, 47.50") and not screen().contains(out_of_date)
+  })
+
+  expect printed().contains("export is out of date")
+}

@@ -8,6 +8,10 @@ const up = "\x1b[A"
 const down = "\x1b[B"
 const right = "\x1b[C"
 const left = "\x1b[D"
+const page_up = "\x1b[5~"
+const page_down = "\x1b[6~"
+const delete = "\x1b[3~"
+const backspace = "\x7f"
 
 // Returns the state and the text on the screen after these keys are typed.
 fn after(take pairs: List<Pair>, typed: Str, size: (Int, Int) = (80, 24)) -> (App, Text) {
@@ -551,4 +555,49 @@ test "m against an empty panel records each request, and changes no dot" {
     expect report_lines(app, "NOT REACHED").size == Int(measure) + 1
     expect app.pair().left.dots == pair.left.dots
   }
+}
+
+test "= enlarges a dot as + does, by the step that f says" {
+  (typed, message) = each(
+    (".=", "Dot 1 at 20.00, 20.00, radius 3.25"),
+    (".=f", "Now in fine steps: 0.10 to move, 0.01 to resize."),
+    (".=f=", "Dot 1 at 20.00, 20.00, radius 3.26"),
+    (".=f=f", "Now in coarse steps: 2.50 to move, 0.25 to resize."),
+  )
+
+  expect after([small_pair()], typed).1.contains(message)
+}
+
+test "Delete and Backspace each remove a dot, and u brings them back in their order" {
+  typed = ".{delete}.{backspace}"
+  expect after([small_pair()], typed).0.pair().left == panel_of([(3000, 5000, 300)])
+  expect after([small_pair()], typed + "uu").0.pairs == [small_pair()]
+}
+
+test "Page Up and Page Down go round the pairs" {
+  (downs, number) = each((0, 3), (1, 1), (2, 2))
+  expect after(three_pairs(), page_up + page_down.repeat(downs)).1.contains("Pair {number} of 3")
+}
+
+test "on an empty pair, a key that can do nothing says why, and leaves nothing to undo" {
+  var typed = ""
+  for (more, message) in [
+    (".", "This panel has no dots. Press Space to place one."),
+    ("Dy", "The only pair is already empty."),
+    (left.repeat(25), "Cursor at 0.00, 50.00"),
+    (" ", "No room: a dot would be off the panel."),
+    ("u", "There's nothing to undo."),
+  ] {
+    typed += more
+    expect from_blank(typed).1.contains(message)
+  }
+}
+
+test "a new pair that has no room is refused in its box, and leaves no trace" {
+  (_, asking) = after([small_pair()], "n5000 1\r")
+  expect asking.contains("New pair") and asking.contains("There's no room for so many dots.")
+
+  (app, screen) = after([small_pair()], "n5000 1\r\x1b")
+  expect not screen.contains("no room") and app.pairs == [small_pair()]
+  expect after([small_pair()], "n5000 1\r\x1bu").1.contains("There's nothing to undo.")
 }
