@@ -1,12 +1,9 @@
-import random
 import ./panel { Panel }
-import ./samples { generated_panel, panel_of, row_of }
-import ./scatter { scattered_pair }
+import ./samples { generated_panel, panel_of, row_of, scattered }
 
-fn scattered(left: Size, right: Size, seed: Int) -> Pair {
-  var rng = random.new(seed)
-  scattered_pair(left, right, edit rng) else panic("they fit")
-}
+type FewDots = List<(u8, u8, u8)> where it.size <= 8
+
+fn right_band(pair: Pair) -> Int { pair.right.value(:band) else panic("every panel has one") }
 
 test "each measure can be matched for the usual numbers" {
   (left, right) = each((2, 3), (4, 8), (8, 12), (8, 16), (16, 32))
@@ -120,10 +117,6 @@ test "over 100 adjustments, a locked measure moves by 0.1% each at most, and lit
   // This layout drifts by 0.04%, where the rule alone would allow about 10%.
   expect (bands[100] - bands[0]).abs() * 500 <= bands[0]
 }
-
-fn right_band(pair: Pair) -> Int { pair.right.value(:band) else panic("every panel has one") }
-
-type FewDots = List<(u8, u8, u8)> where it.size <= 8
 
 test "odd panels keep their dots, and their lock" (
   left: FewDots,

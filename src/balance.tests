@@ -8,7 +8,7 @@ fn twelve(seed: Int) -> List<Pair> {
   scattered_set(List.filled(6, (8, 16)) + List.filled(6, (16, 8)), seed)
 }
 
-// Balances the set, and goes through the ticket's rules without the help of the program's check.
+// Balances the set, and goes through the rules of balancing without the program's own check.
 fn checked(pairs: [Pair], locked: Measure? = none) -> List<Pair> {
   result = balanced(pairs, locked)
   (was_uneven, is_uneven) = (unbalanced(pairs), unbalanced(result))

@@ -42,17 +42,17 @@ test "the lock binds both panels" {
 }
 
 // For each radius, makes a pair with one dot of radius 3.00 against two of that radius.
-fn set_of(radii: [Int]) -> List<Pair> {
+fn against_two_of_radius(radii: [Int]) -> List<Pair> {
   radii.map(radius => Pair { left: row_of(1, 300), right: row_of(2, radius) })
 }
 
 test "a set has to gain a measure, and lose none" {
-  before = set_of([300, 300])
-  expect allows_set(before, set_of([400, 120]), none)
-  expect not allows_set(before, set_of([400, 120]), :area)
-  expect not allows_set(before, set_of([400, 120, 300]), none)
+  before = against_two_of_radius([300, 300])
+  expect allows_set(before, against_two_of_radius([400, 120]), none)
+  expect not allows_set(before, against_two_of_radius([400, 120]), :area)
+  expect not allows_set(before, against_two_of_radius([400, 120, 300]), none)
   expect not allows_set(before, before, none)
 
   // Total area and total outline are gained, but dot size is lost.
-  expect not allows_set(before, set_of([300, 120]), none)
+  expect not allows_set(before, against_two_of_radius([300, 120]), none)
 }

@@ -1,6 +1,33 @@
 import csv
 import ./samples { generated_panel, one_against_two, panel_of, row_of }
 
+// The report's lines that begin with these words, without their indents.
+pub fn lines_starting(pairs: [Pair], start: Str) -> List<Text> {
+  report(pairs).lines().map(line => "{line.trim()}").filter(line => line.starts_with(start))
+}
+
+type Count = Int where 0 <= it <= 4
+type RowSize = small | nearly_small | large
+type Rows = List<(Count, RowSize, Count, RowSize)> where it.size <= 6
+
+table radius_of(size: RowSize) -> Int {
+  :small        => 200
+  :nearly_small => 201
+  :large        => 400
+}
+
+fn set_from_rows(rows: Rows, asked: [Measure]) -> List<Pair> {
+  rows.map(((left, left_size, right, right_size)) => Pair {
+    left: row_of(left, radius_of(left_size)),
+    right: row_of(right, radius_of(right_size)),
+    asked,
+  })
+}
+
+fn single_spaced(text: Str) -> List<Text> {
+  text.lines().map(line => line.words().list().join(" "))
+}
+
 test "the coordinates have a row for each dot" {
   pairs = [
     Pair { left: panel_of([(1205, 7007, 333)]), right: row_of(2, 50) },
@@ -16,8 +43,8 @@ test "the coordinates have a row for each dot" {
     """
 }
 
-type Exact = Decimal(2)
-data Row is csv.Csv { pair: Int, side: Text, x: Exact, y: Exact, radius: Exact }
+type Units = Decimal(2)
+data Row is csv.Csv { pair: Int, side: Text, x: Units, y: Units, radius: Units }
 
 test "the coordinates read back as the same dots" (left: [(u8, u8, u8)], right: [(u8, u8, u8)]) {
   pair = Pair { left: generated_panel(left), right: generated_panel(right) }
@@ -78,42 +105,16 @@ test "a set with nothing to compare isn't given a clean bill" {
     .contains("Nothing could be checked")
 }
 
-fn flag_lines(pairs: [Pair]) -> List<Text> {
-  report(pairs).lines().filter(line => line.contains("FLAG")).map(line => "{line.trim()}")
-}
-
 test "a measure that leans lower is flagged, until even the last of many pairs clears it" {
   pairs = List.filled(11, Pair { left: row_of(2, 400), right: row_of(4, 100) })
-  expect flag_lines(pairs).has("FLAG total area: lower with more dots in 11 of 11")
+  expect lines_starting(pairs, "FLAG").has("FLAG total area: lower with more dots in 11 of 11")
 
   other_way = Pair { left: row_of(2, 300), right: row_of(4, 300) }
-  expect flag_lines(pairs + [other_way]) == []
-}
-
-type Count = Int where 0 <= it <= 4
-type RowSize = small | nearly_small | large
-type Rows = List<(Count, RowSize, Count, RowSize)> where it.size <= 6
-
-table radius_of(size: RowSize) -> Int {
-  :small        => 200
-  :nearly_small => 201
-  :large        => 400
-}
-
-fn set_of(rows: Rows, asked: [Measure]) -> List<Pair> {
-  rows.map(((left, left_size, right, right_size)) => Pair {
-    left: row_of(left, radius_of(left_size)),
-    right: row_of(right, radius_of(right_size)),
-    asked,
-  })
-}
-
-fn single_spaced(text: Str) -> List<Text> {
-  text.lines().map(line => line.words().list().join(" "))
+  expect not report(pairs + [other_way]).contains("FLAG")
 }
 
 test "each pair's table has its own values and statuses" (rows: Rows, asked: [Measure]) {
-  pairs = set_of(rows, asked)
+  pairs = set_from_rows(rows, asked)
   lines = single_spaced(report(pairs))
   for index, pair in pairs {
     title = "Pair {index + 1}: {pair.left.dots.size} left, {pair.right.dots.size} right"
@@ -128,7 +129,7 @@ test "each pair's table has its own values and statuses" (rows: Rows, asked: [Me
 }
 
 test "the flags and the tallies agree with a plain count" (rows: Rows) {
-  pairs = set_of(rows, [])
+  pairs = set_from_rows(rows, [])
   lines = single_spaced(report(pairs))
   var expected = List<Text>()
   for measure in Measure.all {
@@ -157,7 +158,7 @@ test "the flags and the tallies agree with a plain count" (rows: Rows) {
     expected.push("FLAG {measure.label}: {way} with more dots in {compared} of {compared}{caveat}")
   }
 
-  expect flag_lines(pairs) == expected
+  expect lines_starting(pairs, "FLAG") == expected and report(pairs).count("FLAG") == expected.size
 }
 
 test "small dots that are over 1% apart in size are a miss, and are flagged" {
@@ -193,7 +194,7 @@ test "a verdict counts the leans each way, and the strong ones" {
 }
 
 test "the verdicts agree with a plain count" (rows: Rows) {
-  pairs = set_of(rows, [])
+  pairs = set_from_rows(rows, [])
   lines = single_spaced(report(pairs))
   for measure in Measure.all {
     // Each is the value with more dots, over the value with fewer.

@@ -1,6 +1,6 @@
 import tasks
 import ./fair { allows }
-import ./samples { panel_of, row_of, scattered_set }
+import ./samples { row_of, scattered }
 
 fn after(pair: Pair, aim: Aim, locked: Measure? = none) -> Pair {
   var effort = Effort.new(100_000_000)
@@ -26,24 +26,25 @@ test "where a dot would be too small, the other panel grows instead" {
 }
 
 test "spacing or band area can be given any lean, whichever side has more dots" {
-  pair = scattered_set([each((8, 16), (32, 8), (3, 2))], 1)[0]
+  (left, right) = each((8, 16), (32, 8), (3, 2))
+  pair = scattered(left, right, 1)
   ratio = each(-0.14, 0.0, 0.05)
   expect has_ratio(after(pair, Aim { spacing: ratio }), :spacing, ratio)
   expect has_ratio(after(pair, Aim { band: ratio }), :band, ratio)
 }
 
 test "spacing and band area can be matched at once" {
-  pair = after(scattered_set([(8, 16)], each(0..8))[0], Aim { spacing: 0.0, band: 0.0 })
+  pair = after(scattered(8, 16, each(0..8)), Aim { spacing: 0.0, band: 0.0 })
   expect pair.status(:spacing) == :matched and pair.status(:band) == :matched
 }
 
 test "a locked spacing or band area is brought back after the dots are resized" {
-  pair = after(scattered_set([(8, 16)], each(0..4))[0], Aim { shift: -0.8 }, each(:spacing, :band))
+  pair = after(scattered(8, 16, each(0..4)), Aim { shift: -0.8 }, each(:spacing, :band))
   expect has_ratio(pair, :size, -1.6)
 }
 
 test "a match that was asked for is brought back too" {
-  matched = Pair { ..after(scattered_set([(8, 16)], 1)[0], Aim { band: 0.0 }), asked: [:band] }
+  matched = Pair { ..after(scattered(8, 16, 1), Aim { band: 0.0 }), asked: [:band] }
   expect after(matched, Aim { shift: -0.8, spacing: -0.14 }).status(:band) == :matched
 }
 
@@ -51,6 +52,6 @@ test "nothing is turned once the work or the time is used up" {
   (limit, wait) = each((0, 0s), (100_000_000, 10s))
   var effort = Effort.new(limit)
   _ = tasks.sleep(wait)
-  pair = scattered_set([(8, 16)], 1)[0]
+  pair = scattered(8, 16, 1)
   expect reshaped(pair, Aim { band: 0.0 }, none, edit effort) == pair and effort.spent == 0
 }

@@ -1,4 +1,4 @@
-// Panels for the tests of other modules.
+// Panels, pairs and sets for the tests of other modules.
 import random
 import ./dot { Dot }
 import ./pair { Pair }
@@ -57,6 +57,10 @@ pub fn scattered_set(numbers: [(Int, Int)], seed: Int) -> List<Pair> {
   }
 
   pairs
+}
+
+pub fn scattered(left: Int, right: Int, seed: Int) -> Pair {
+  scattered_set([(left, right)], seed)[0]
 }
 
 // Three dots on the left and one on the right, with neither picture centred.

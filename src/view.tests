@@ -1,7 +1,7 @@
 // A Session runs the view with no terminal.
 import ./pair { Pair }
 import ./panel { Panel }
-import ./report { coordinates }
+import ./report { coordinates, lines_starting }
 import ./samples { generated_panel, one_against_two, panel_of, row_of, small_pair }
 
 const up = "\x1b[A"
@@ -342,19 +342,15 @@ test "the first screen says how to edit" { expect after([], "").1.contains("Spac
 // Adds eleven pairs to the first, for six of 8 and 16 and six of 16 and 8.
 const twelve_pairs = "n8 16\r".repeat(5) + "n16 8\r".repeat(6)
 
-fn report_lines(app: App, start: Str) -> List<Text> {
-  report(app.pairs).lines().map(line => "{line.trim()}").filter(line => line.starts_with(start))
-}
-
 test "b balances twelve new pairs, a second changes nothing, and one u takes it all back" {
   (before, _) = after([], twelve_pairs)
-  expect report_lines(before, "UNBALANCED total area")
+  expect lines_starting(before.pairs, "UNBALANCED total area")
     == ["UNBALANCED total area: higher in 12 (12 strong), lower in 0 (0 strong)"]
 
   (once, screen) = after([], twelve_pairs + "b")
   expect screen.contains("Balanced on all five measures. Press u to undo.")
   expect table_words(screen, "set") == "set" + " balanced".repeat(5)
-  expect report_lines(once, "balanced").size == 5 and not once.notice.is_warning
+  expect lines_starting(once.pairs, "balanced").size == 5 and not once.notice.is_warning
   expect once.pairs.all(pair => (pair.left.dots + pair.right.dots).all(dot => dot.radius >= 100))
 
   (twice, _) = after([], twelve_pairs + "bb")
@@ -380,7 +376,8 @@ test "b keeps the matches that were asked for, and asks for none" {
   (app, screen) = after([], twelve_pairs + "]m".repeat(4) + "b")
   expect screen.contains("NOT REACHED: total outline, dot size still unbalanced.")
   expect app.pairs[..4].all(pair => pair.status(:area) == :matched and pair.asked == [:area])
-  expect app.pairs[4..].all(pair => pair.asked == []) and report_lines(app, "NOT REACHED") == []
+  expect app.pairs[4..].all(pair => pair.asked == [])
+    and lines_starting(app.pairs, "NOT REACHED") == []
 }
 
 test "the starting pair can't be balanced alone" {
@@ -505,7 +502,7 @@ test "no warning hides another, or a message of two lines" {
 
 // The row of the last pair's table in the report.
 fn report_row(app: App, measure: Measure) -> Text {
-  rows = report_lines(app, measure.label)
+  rows = lines_starting(app.pairs, measure.label)
   rows[rows.size - 2].words().list().join(" ")
 }
 
@@ -527,7 +524,7 @@ test "10 dots against 11 don't lean strongly, and so don't balance a strong lean
   expect table_words(after([], "\t<<<<").1, "apart").starts_with("apart 12.5% ")
   (app, screen) = after([], "\t<<<<n10 11\r")
   expect table_words(screen, "apart").starts_with("apart 10.0% ")
-  expect report_lines(app, "UNBALANCED total area")
+  expect lines_starting(app.pairs, "UNBALANCED total area")
     == ["UNBALANCED total area: higher in 1 (0 strong), lower in 1 (1 strong)"]
 }
 
@@ -552,7 +549,7 @@ test "m against an empty panel records each request, and changes no dot" {
     typed += "{Int(measure) + 1}m"
     (app, screen) = after([pair], typed)
     expect screen.contains("NOT REACHED: {measure.label}. A panel has too few dots.")
-    expect report_lines(app, "NOT REACHED").size == Int(measure) + 1
+    expect lines_starting(app.pairs, "NOT REACHED").size == Int(measure) + 1
     expect app.pair().left.dots == pair.left.dots
   }
 }
