@@ -1,4 +1,5 @@
 import csv
+import ./panel { Panel }
 import ./samples { generated_panel, one_against_two, panel_of, row_of }
 
 // The report's lines that begin with these words, without their indents.
@@ -24,8 +25,79 @@ fn set_from_rows(rows: Rows, asked: [Measure]) -> List<Pair> {
   })
 }
 
+// Whole numbers in the ratio of the panel with more dots to the one with fewer, or none if the pair
+// can't say. Three measures go straight by the radii, and the others by their four-place values.
+fn plain_ratio(pair: Pair, measure: Measure) -> (Int, Int)? {
+  extra_dots = pair.left.dots.size - pair.right.dots.size
+  if extra_dots == 0 { return none }
+  (many, few) = if extra_dots > 0 { (pair.left, pair.right) } else { (pair.right, pair.left) }
+  four_places = (try many.value(measure), try few.value(measure))
+  match measure {
+    :area => (sum_of_radii(many, 2), sum_of_radii(few, 2))
+    :outline => (sum_of_radii(many, 1), sum_of_radii(few, 1))
+    :size => (sum_of_radii(many, 2) * few.dots.size, sum_of_radii(few, 2) * many.dots.size)
+    :spacing | :band => four_places
+  }
+}
+
+fn sum_of_radii(panel: Panel, power: Size) -> Int {
+  panel.dots.sum(dot => Int(dot.radius).pow(power))
+}
+
+fn is_over(value: Int, other: Int, percent: Int) -> Bool { 100 * value > (100 + percent) * other }
+
 fn single_spaced(text: Str) -> List<Text> {
   text.lines().map(line => line.words().list().join(" "))
+}
+
+fn expect_flags_as_counted(pairs: [Pair]) {
+  lines = single_spaced(report(pairs))
+  var expected = List<Text>()
+  for measure in Measure.all {
+    var higher = 0, lower = 0, equal = 0
+    for pair in pairs {
+      (some(left), some(right)) =
+        (pair.left.value(measure), pair.right.value(measure)) else continue
+      extra_dots = pair.left.dots.size - pair.right.dots.size
+      if extra_dots == 0 { continue }
+      if left == right {
+        equal += 1
+      } else if (left > right) == (extra_dots > 0) {
+        higher += 1
+      } else {
+        lower += 1
+      }
+    }
+
+    compared = higher + lower + equal
+    expect lines.has("{measure.label} {higher} {lower} {equal} {pairs.size - compared}")
+    if compared == 0 or max(higher, lower) < compared { continue }
+    way = if higher > 0 { "higher" } else { "lower" }
+    ratios = pairs.filter_map(pair => plain_ratio(pair, measure))
+    close = ratios.count(((many, few)) => not is_over(many, few, 1) and not is_over(few, many, 1))
+    caveat = if close > 0 { " ({close} within 1%)" } else { "" }
+    expected.push("FLAG {measure.label}: {way} with more dots in {compared} of {compared}{caveat}")
+  }
+
+  expect lines_starting(pairs, "FLAG") == expected and report(pairs).count("FLAG") == expected.size
+}
+
+fn expect_verdicts_as_counted(pairs: [Pair]) {
+  lines = single_spaced(report(pairs))
+  for measure in Measure.all {
+    ratios = pairs.filter_map(pair => plain_ratio(pair, measure))
+    higher = ratios.count(((many, few)) => is_over(many, few, 1))
+    lower = ratios.count(((many, few)) => is_over(few, many, 1))
+    strongly_higher = ratios.count(((many, few)) => is_over(many, few, 10))
+    strongly_lower = ratios.count(((many, few)) => is_over(few, many, 10))
+    is_even = [(higher, lower), (strongly_higher, strongly_lower)].all(
+      ((a, b)) => a == b or ((a - b).abs() == 1 and a * b > 0)
+    )
+    word = if is_even { "balanced" } else { "UNBALANCED" }
+    counts =
+      "higher in {higher} ({strongly_higher} strong), lower in {lower} ({strongly_lower} strong)"
+    expect lines.has("{word} {measure.label}: {counts}")
+  }
 }
 
 test "the coordinates have a row for each dot" {
@@ -128,39 +200,6 @@ test "each pair's table has its own values and statuses" (rows: Rows, asked: [Me
   }
 }
 
-test "the flags and the tallies agree with a plain count" (rows: Rows) {
-  pairs = set_from_rows(rows, [])
-  lines = single_spaced(report(pairs))
-  var expected = List<Text>()
-  for measure in Measure.all {
-    var higher = 0, lower = 0, equal = 0, close = 0
-    for pair in pairs {
-      (some(left), some(right)) =
-        (pair.left.value(measure), pair.right.value(measure)) else continue
-      extra_dots = pair.left.dots.size - pair.right.dots.size
-      if extra_dots == 0 { continue }
-      if left == right {
-        equal += 1
-      } else if (left > right) == (extra_dots > 0) {
-        higher += 1
-      } else {
-        lower += 1
-      }
-
-      if 100 * max(left, right) <= 101 * min(left, right) { close += 1 }
-    }
-
-    compared = higher + lower + equal
-    expect lines.has("{measure.label} {higher} {lower} {equal} {pairs.size - compared}")
-    if compared == 0 or max(higher, lower) < compared { continue }
-    way = if higher > 0 { "higher" } else { "lower" }
-    caveat = if close > 0 { " ({close} within 1%)" } else { "" }
-    expected.push("FLAG {measure.label}: {way} with more dots in {compared} of {compared}{caveat}")
-  }
-
-  expect lines_starting(pairs, "FLAG") == expected and report(pairs).count("FLAG") == expected.size
-}
-
 test "small dots that are over 1% apart in size are a miss, and are flagged" {
   // Their average areas are 0.7944 and 0.7854.
   fewer = panel_of(List.filled_by(7, i => (1000 + i * 1000, 5000, if i < 2 { 51 } else { 50 })))
@@ -193,25 +232,24 @@ test "a verdict counts the leans each way, and the strong ones" {
   expect single_spaced(report(one_against_two(sums))).has(line)
 }
 
-test "the verdicts agree with a plain count" (rows: Rows) {
-  pairs = set_from_rows(rows, [])
-  lines = single_spaced(report(pairs))
-  for measure in Measure.all {
-    // Each is the value with more dots, over the value with fewer.
-    ratios = pairs.filter_map(pair => {
-      (left, right) = (F64(try pair.left.value(measure)), F64(try pair.right.value(measure)))
-      extra_dots = pair.left.dots.size - pair.right.dots.size
-      if extra_dots > 0 { left / right } else if extra_dots < 0 { right / left } else { none }
-    })
+test "the flags and the tallies agree with a plain count" (rows: Rows) {
+  expect_flags_as_counted(set_from_rows(rows, []))
+}
 
-    (higher, strongly_higher) = (ratios.count(r => r > 1.01), ratios.count(r => r > 1.1))
-    (lower, strongly_lower) = (ratios.count(r => 1.0 / r > 1.01), ratios.count(r => 1.0 / r > 1.1))
-    is_even = [(higher, lower), (strongly_higher, strongly_lower)].all(
-      ((a, b)) => a == b or ((a - b).abs() == 1 and a * b > 0)
-    )
-    word = if is_even { "balanced" } else { "UNBALANCED" }
-    counts =
-      "higher in {higher} ({strongly_higher} strong), lower in {lower} ({strongly_lower} strong)"
-    expect lines.has("{word} {measure.label}: {counts}")
+test "the verdicts agree with a plain count" (rows: Rows) {
+  expect_verdicts_as_counted(set_from_rows(rows, []))
+}
+
+test "both agree where outlines are exactly 1% or 10% apart, which four places would misjudge" {
+  percent = each(1, 10)
+  for radius in 200..=2000 by 100 {
+    (half, extra) = (radius / 2, radius * percent / 100)
+    pair = Pair {
+      left: panel_of([(5000, 5000, radius)]),
+      right: panel_of([(3000, 5000, half), (7000, 5000, half + extra)]),
+    }
+
+    expect_flags_as_counted([pair])
+    expect_verdicts_as_counted([pair])
   }
 }
