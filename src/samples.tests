@@ -70,3 +70,7 @@ pub fn small_pair() -> Pair {
     right: panel_of([(7000, 7000, 300)]),
   }
 }
+
+pub fn three_pairs() -> List<Pair> {
+  [1, 2, 3].map(count => Pair { left: row_of(count + 4, 300), right: row_of(count + 1, 300) })
+}

@@ -1,68 +1,11 @@
-// A Session runs the view with no terminal.
-import ./pair { Pair }
 import ./panel { Panel }
 import ./report { coordinates, lines_starting }
-import ./samples { generated_panel, one_against_two, panel_of, row_of, small_pair }
-
-const up = "\x1b[A"
-const down = "\x1b[B"
-const right = "\x1b[C"
-const left = "\x1b[D"
-const page_up = "\x1b[5~"
-const page_down = "\x1b[6~"
-const delete = "\x1b[3~"
-const backspace = "\x7f"
-
-// Returns the state and the text on the screen after these keys are typed.
-fn after(take pairs: List<Pair>, typed: Str, size: (Int, Int) = (80, 24)) -> (App, Text) {
-  var app = App.new(pairs, 1), session = ui.Session.new(size)
-  session.send_keys(typed, uses_alt: false)
-  frame = session.render((edit provider) => with ui.View = edit provider { show(edit app) })
-  (app, frame.text())
-}
-
-fn from_blank(typed: Str) -> (App, Text) { after([Pair.empty()], typed) }
+import ./samples { generated_panel, one_against_two, panel_of, row_of, small_pair, three_pairs }
+import ./typing { after, down, from_blank, left, prose, right, table_words, up }
 
 test "a new set starts with 8 dots against 16" {
   (_, screen) = after([], "")
   expect screen.contains("▶ left: 8 dots") and screen.contains("right: 16 dots")
-}
-
-test "dots are placed and resized on either panel" {
-  (app, screen) = from_blank(" ++{right.repeat(4)} -\t{up} f+")
-  expect app.pair().left == panel_of([(5000, 5000, 350), (6000, 5000, 325)])
-  expect app.pair().right == panel_of([(6000, 4750, 301)])
-  expect screen.contains("Dot 1 at 60.00, 47.50, radius 3.01")
-}
-
-test "a dot can't be placed on another, or grown into it" {
-  (app, screen) = from_blank(" {right.repeat(3)} {each(" ", "+++++", ">>>")}")
-  expect app.pair().left.count() == 2 and screen.contains("two dots would touch")
-}
-
-test "a dot is carried as far as the edge, and put down" {
-  (app, screen) = from_blank(" \r{left.repeat(30)}")
-  expect app.pair().left == panel_of([(500, 5000, 300)]) and screen.contains("off the panel")
-  expect from_blank(" \r{up}\r{up}").0.pair().left == panel_of([(5000, 4750, 300)])
-}
-
-test "the cursor goes from dot to dot, and removes one" {
-  (app, _) = after([Pair { left: row_of(3, 200), right: row_of(1, 200) }], ".,,x")
-  expect app.pair().left == panel_of([(1000, 5000, 200), (3000, 5000, 200)])
-}
-
-test "all the dots shrink together, or none does" {
-  pair = Pair { left: panel_of([(1000, 1000, 100), (3000, 1000, 300)]), right: row_of(1, 200) }
-  (app, screen) = after([pair], "<<<")
-  expect app.pair().left == panel_of([(1000, 1000, 50), (3000, 1000, 250)])
-  expect screen.contains("can't be under 0.50")
-}
-
-test "the smallest dot can't be shrunk, or carried over the edge" {
-  pair = Pair { ..Pair.empty(), left: panel_of([(5000, 9900, 50)]) }
-  (typed, refusal) = each((".f-", "can't be under 0.50"), (".\r{down}", "off the panel"))
-  (app, screen) = after([pair], typed)
-  expect app.pairs == [pair] and screen.contains(refusal)
 }
 
 // Whether this half of the screen has a character that's all dot.
@@ -82,18 +25,8 @@ test "each side of the screen draws its own panel, of the current pair" {
   expect has_solid_ink(screen, side) and not has_solid_ink(screen, side.other())
 }
 
-test "a key that needs a dot says so" {
-  expect from_blank(each("x", "+", "\r")).1.contains("no dot under the cursor")
-}
-
 test "any size of terminal will do" (columns: u8, rows: u8) {
   expect after([], " ", (columns % 100, rows % 40)).0.pairs.size == 1
-}
-
-// Returns the words of the table's row that has this title.
-fn table_words(screen: Str, title: Str) -> Text {
-  line = screen.lines().first_where(row => row.trim().starts_with(title)) else panic("no such row")
-  line.words().list().join(" ")
 }
 
 test "the measures follow each edit" {
@@ -146,12 +79,6 @@ test "a match that costs an earlier one says so" {
   expect after([], "m2m").1.contains("No longer matched: total area.")
 }
 
-test "a second l unlocks, and locking another measure moves the lock" {
-  expect after([], "ll").0.locked is none and after([], "l3l").0.locked == :spacing
-}
-
-test "a digit that names no measure does nothing" { expect after([], "2069").0.target == :outline }
-
 fn counts(app: App) -> List<(Size, Size)> {
   app.pairs.map(pair => (pair.left.count(), pair.right.count()))
 }
@@ -162,10 +89,6 @@ test "pairs are added, turned through and deleted" {
   expect counts(after([], "n6 3\rn0 0\r[Dy").0) == [(8, 16), (0, 0)]
   expect counts(after([], "n6 3\r]Dy").0) == [(6, 3)]
   expect counts(after([], "Dy").0) == [(0, 0)]
-}
-
-fn three_pairs() -> List<Pair> {
-  [1, 2, 3].map(count => Pair { left: row_of(count + 4, 300), right: row_of(count + 1, 300) })
 }
 
 test "D asks first, only y deletes, and one u takes that back" {
@@ -230,91 +153,11 @@ test "any one of many pairs clears a flag, on the screen and in its report" {
   expect not after(pairs, each("", "r")).1.contains("FLAG")
 }
 
-test "carrying a dot is one step of undo" {
-  expect from_blank(" \r{up.repeat(5)}u").0.pair().left == panel_of([(5000, 5000, 300)])
-  expect from_blank(" \r{up}+{up}{up}u").0.pair().left == panel_of([(5000, 4750, 325)])
-}
-
-const editing_keys = [
-  " ",
-  "\r",
-  "\t",
-  up,
-  right,
-  left,
-  ".",
-  ",",
-  "x",
-  "+",
-  "-",
-  "<",
-  ">",
-  "f",
-  "[",
-  "]",
-  "Dy",
-  "Dn",
-  "u",
-  "1",
-  "2",
-  "3",
-  "4",
-  "5",
-  "l",
-  "m",
-  "b",
-  "c",
-  "n2 3\r",
-  ".\r{up}",
-  ".+",
-]
-
-type Choices = List<u8> where it.size <= 30
-
-test "whatever is typed, undo leads back to the start" (choices: Choices) {
-  start = [Pair { left: row_of(2, 300), right: row_of(3, 200) }]
-  typed = choices.map(choice => editing_keys[choice % editing_keys.size]).join("")
-  expect after(start, typed + "u".repeat(choices.size)).0.pairs == start
-}
-
-test "whatever came before, u takes back just the last edit" (choices: Choices, last: u8) {
-  start = [Pair { left: row_of(2, 300), right: row_of(3, 200) }]
-  typed = choices.map(choice => editing_keys[choice % editing_keys.size]).join("")
-  edits = [" ", ".x", ".+", ">", "m", "b", "c", "Dy", "n2 3\r", ".\r{up}{up}"]
-  edited = typed + edits[last % edits.size]
-  before = after(start, typed).0.pairs
-  if after(start, edited).0.pairs != before { expect after(start, edited + "u").0.pairs == before }
-}
-
-test "a key that changed nothing doesn't offer an undo" {
-  expect not after([], each("5l1m.xm", "Dy xDy", "Dy c")).1.contains("undo")
-}
-
-test "whenever a message offers an undo, u takes back that key alone" (choices: Choices) {
-  var app = App.new([Pair { left: row_of(1, 300), right: row_of(3, 200) }], 1)
-  var session = ui.Session.new((80, 24))
-  for choice in choices {
-    // The second press is the likelier to change nothing.
-    for _ in 0..2 {
-      before = copy app.pairs
-      session.send_keys(editing_keys[choice % editing_keys.size], uses_alt: false)
-      _ = session.render((edit provider) => with ui.View = edit provider { show(edit app) })
-      if not app.notice.text.contains("u to undo") { continue }
-      var undone = copy app
-      undone.undo()
-      expect undone.pairs == before
-    }
-  }
-}
-
 test "the report can be read to its end, and closed" {
   expect after([], "r").1.contains("FLAG total area: higher with more dots in 1 of 1")
   expect after([], "r\x1b[F").1.contains("the average gap to the nearest dot, edge to edge")
   expect not after([], "r{each("q", "\x1b")}").1.contains("Report")
 }
-
-// The words on the screen, without the borders or the line breaks.
-fn prose(screen: Str) -> Text { screen.words().filter(word => word.is_ascii()).join(" ") }
 
 test "a verdict that's too long for the screen is wrapped, and not cut off" {
   pairs = one_against_two(List.filled(30, 1200) + List.filled(18, 800))
@@ -551,42 +394,6 @@ test "m against an empty panel records each request, and changes no dot" {
     expect screen.contains("NOT REACHED: {measure.label}. A panel has too few dots.")
     expect lines_starting(app.pairs, "NOT REACHED").size == Int(measure) + 1
     expect app.pair().left.dots == pair.left.dots
-  }
-}
-
-test "= enlarges a dot as + does, by the step that f says" {
-  (typed, message) = each(
-    (".=", "Dot 1 at 20.00, 20.00, radius 3.25"),
-    (".=f", "Now in fine steps: 0.10 to move, 0.01 to resize."),
-    (".=f=", "Dot 1 at 20.00, 20.00, radius 3.26"),
-    (".=f=f", "Now in coarse steps: 2.50 to move, 0.25 to resize."),
-  )
-
-  expect after([small_pair()], typed).1.contains(message)
-}
-
-test "Delete and Backspace each remove a dot, and u brings them back in their order" {
-  typed = ".{delete}.{backspace}"
-  expect after([small_pair()], typed).0.pair().left == panel_of([(3000, 5000, 300)])
-  expect after([small_pair()], typed + "uu").0.pairs == [small_pair()]
-}
-
-test "Page Up and Page Down go round the pairs" {
-  (downs, number) = each((0, 3), (1, 1), (2, 2))
-  expect after(three_pairs(), page_up + page_down.repeat(downs)).1.contains("Pair {number} of 3")
-}
-
-test "on an empty pair, a key that can do nothing says why, and leaves nothing to undo" {
-  var typed = ""
-  for (more, message) in [
-    (".", "This panel has no dots. Press Space to place one."),
-    ("Dy", "The only pair is already empty."),
-    (left.repeat(25), "Cursor at 0.00, 50.00"),
-    (" ", "No room: a dot would be off the panel."),
-    ("u", "There's nothing to undo."),
-  ] {
-    typed += more
-    expect from_blank(typed).1.contains(message)
   }
 }
 
