@@ -7,6 +7,12 @@ pub fn lines_starting(pairs: [Pair], start: Str) -> List<Text> {
   report(pairs).lines().map(line => "{line.trim()}").filter(line => line.starts_with(start))
 }
 
+// The measure's row in the last pair's table, with single spaces.
+pub fn last_pair_row(pairs: [Pair], measure: Measure) -> Text {
+  rows = lines_starting(pairs, measure.label)
+  rows[rows.size - 2].words().list().join(" ")
+}
+
 type Count = Int where 0 <= it <= 4
 type RowSize = small | nearly_small | large
 type Rows = List<(Count, RowSize, Count, RowSize)> where it.size <= 6
@@ -210,6 +216,20 @@ test "small dots that are over 1% apart in size are a miss, and are flagged" {
       "FLAG dot size: lower with more dots in 1 of 1\n",
     )
   )
+}
+
+test "a percentage near an edge agrees with the match and the lean" {
+  (radius, others, apart, leans) = each(
+    (300, "303", "1.0% matched", "higher in 0 (0 strong)"),
+    (2500, "2526", "1.1% not matched", "higher in 0 (0 strong)"),
+    (2500, "1375 1376", "10.1% not matched", "higher in 1 (1 strong)"),
+  )
+
+  radii = others.words().filter_map(word => word.to_int())
+  dots = List.filled_by(radii.size, i => (3000 + 4000 * i, 5000, radii[i]))
+  pairs = [Pair { left: panel_of([(5000, 5000, radius)]), right: panel_of(dots) }]
+  expect last_pair_row(pairs, :outline).ends_with(" {apart}")
+  expect report(pairs).contains("total outline: {leans}")
 }
 
 test "a verdict counts the leans each way, and the strong ones" {
