@@ -17,6 +17,45 @@ with Env = FakeEnv { vars: Map(), arguments: ["study"] },
   Stdout, Console = FakeStdout.new(),
   Terminal = FakeTerminal.new()
 
+// How many changes the disk makes before one fails.
+type FewChanges = Int where 0 <= it < 16
+
+fn start_with(pairs: [Pair]) { start_with_text(saved.encode(pairs)) }
+
+// Makes the folder, with this text as its set.json.
+fn start_with_text(text: Str) {
+  run_as_written()
+  io.make_folders("study")
+  io.save("study/set.json", text)
+}
+
+// Runs the program for 10 s, while `meanwhile` looks at its folder.
+fn while_it_runs<E>(meanwhile: concurrent fn() fails E) {
+  run_as_written()
+  Stdin.after(10s, "q")
+  (exit_code, _) = tasks.all(() => main(), () => meanwhile())
+  expect exit_code == 0
+}
+
+fn saved_set() -> List<Pair> { folder.load("study").0 }
+
+fn saved_counts() -> List<(Size, Size)> {
+  saved_set().map(pair => (pair.left.count(), pair.right.count()))
+}
+
+// What the terminal shows now.
+fn screen() -> Text {
+  var pane = tui.Pane.new(80, 24, 0)
+  _ = pane.push(Stdout.out)
+  pane.frame(0).text()
+}
+
+// What has been printed since the screen last closed.
+fn printed() -> Text {
+  parts = Stdout.out.utf8_lossy().split_text("\x1b[?1049l").map(part => "{part}")
+  parts.last() else panic("a split has a part")
+}
+
 test "q quits, and the terminal is put back" {
   // If the q were lost, the program would rightly keep running.
   run_as_written()
@@ -44,12 +83,6 @@ test "it says so if there's no terminal" {
   expect main() == 1 and Log.lines.any(line => line.contains("can't use the terminal"))
 }
 
-fn saved_set() -> List<Pair> { folder.load("study").0 }
-
-fn saved_counts() -> List<(Size, Size)> {
-  saved_set().map(pair => (pair.left.count(), pair.right.count()))
-}
-
 test "a set is saved however the program ends, and opened again" {
   run_as_written()
   Stdin.after(1s, "n2 3\r")
@@ -64,14 +97,6 @@ test "a set is saved however the program ends, and opened again" {
 
   Stdin.after(1s, ".xq")
   expect main() == 0 and saved_counts() == [(7, 16), (2, 3)]
-}
-
-// Runs the program for 10 s, while `meanwhile` looks at its folder.
-fn while_it_runs<E>(meanwhile: concurrent fn() fails E) {
-  run_as_written()
-  Stdin.after(10s, "q")
-  (exit_code, _) = tasks.all(() => main(), () => meanwhile())
-  expect exit_code == 0
 }
 
 test "each edit is on the disk within a second, even one that's undone" {
@@ -97,8 +122,7 @@ test "a stream of edits doesn't put the save off" {
 test "any kind of edit is on the disk before a search starts" {
   sim.set_max_delay(0ms)  // So a save takes no time.
   start = [Pair { left: row_of(2, 300), right: row_of(3, 300) }]
-  io.make_folders("study")
-  folder.save("study", start)
+  start_with(start)
   Stdin.after(
     1s,
     each(" ", ".x", ".+", ">", ".\r\x1b[A", "Dy", "n2 3\r", "m", "c") + each("4m", "b"),
@@ -163,18 +187,14 @@ test "work that can't be saved is said to be, and printed at the end" {
 }
 
 test "a file that can't be read is left alone" {
-  run_as_written()
-  io.make_folders("study")
-  io.save("study/set.json", "shopping list")
+  start_with_text("shopping list")
   Stdin.after(1s, "q")
   expect main() == 1 and io.read_text("study/set.json") == "shopping list"
   expect Log.lines.any(line => line.contains("can't read set.json"))
 }
 
 test "a file that may not be read isn't taken for a missing one" {
-  run_as_written()
-  io.make_folders("study")
-  folder.save("study", [Pair.empty()])
+  start_with([Pair.empty()])
   Fs.denied = ["study/set.json"]
   Stdin.after(1s, "q")
   expect main() == 1 and Log.lines.any(line => line.contains("can't read set.json"))
@@ -195,10 +215,7 @@ test "e exports the set as it is on the screen" {
 }
 
 test "a centred picture is saved, and opened again" {
-  run_as_written()
-  io.make_folders("study")
-  left = panel_of([(3000, 5000, 1000), (6000, 5000, 100)])
-  folder.save("study", [Pair { ..Pair.empty(), left }])
+  start_with([Pair { ..Pair.empty(), left: panel_of([(3000, 5000, 1000), (6000, 5000, 100)]) }])
   Stdin.after(1s, "cq")
   expect main() == 0
 
@@ -230,25 +247,6 @@ test "the folder stays locked for as long as the program runs" {
     _ = tasks.sleep(5s)
     expect main() == 1 and Log.lines.any(line => line.contains("open in another window"))
   })
-}
-
-// What the terminal shows now.
-fn screen() -> Text {
-  var pane = tui.Pane.new(80, 24, 0)
-  _ = pane.push(Stdout.out)
-  pane.frame(0).text()
-}
-
-// What has been printed since the screen last closed.
-fn printed() -> Text {
-  parts = Stdout.out.utf8_lossy().split_text("\x1b[?1049l").map(part => "{part}")
-  parts.last() else panic("a split has a part")
-}
-
-fn start_with(pairs: [Pair]) {
-  run_as_written()
-  io.make_folders("study")
-  folder.save("study", pairs)
 }
 
 test "each set.json that's put in place of the open one is kept, and named" {
@@ -307,9 +305,8 @@ test "an earlier version that's put back is kept, and so are the copies from bef
 }
 
 test "a set.json in another layout is left as it is until an edit, and never copied" {
-  start_with([])
   spaced = saved.encode([small_pair()]).replace(",", ", ")
-  io.save("study/set.json", spaced)
+  start_with_text(spaced)
   Stdin.after(1s, "q")
   expect main() == 0 and io.read_text("study/set.json") == spaced
   Stdin.after(1s, "cq")
@@ -373,8 +370,6 @@ test "a change from outside is kept and named however the program ends" {
   expect io.read_text("study/set.outside-1.json") == "theirs" and saved_set() == [small_pair()]
   expect printed().contains("set.outside-1.json")
 }
-
-type FewChanges = Int where 0 <= it < 16
 
 type Happening =
   | edit_set
@@ -566,8 +561,7 @@ test "the lock, the picked measure and the undo history aren't saved" {
 }
 
 test "a set.json with no pairs opens as a new set, and isn't copied" {
-  start_with([])
-  io.save("study/set.json", `{"pairs": []}`)
+  start_with_text(`{"pairs": []}`)
   while_it_runs(() => {
     _ = tasks.sleep(1s)
     expect screen().contains("left: 8 dots") and screen().contains("right: 16 dots")
