@@ -42,9 +42,6 @@ pub type App {
   pub target: Measure = :area,
   pub readonly locked: Measure? = none,
   pub notice: Notice = Notice {},
-  pub save_problem: Text? = none,
-  // The files in which a set.json from outside has been kept, since the set was opened.
-  pub outside_copies: List<Text> = [],
   pub dialog: Dialog? = none,
   pub typed_numbers: Text = "",
   hand: Hand = :empty,

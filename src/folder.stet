@@ -77,14 +77,12 @@ pub fn keep_copy(folder: Path, bytes: [u8]) -> Text {
   name
 }
 
-pub fn save(folder: Path, pairs: [Pair]) {
-  claim before io.save(path, contents, _) {
-    path == set_path(folder) and contents == saved.encode(pairs)
-  }
+pub fn save(folder: Path, bytes: [u8]) {
+  claim before io.save(path, contents, _) { path == set_path(folder) and contents == bytes }
 
   claim if succeeds { io.save returned _ }
 
-  io.save(set_path(folder), saved.encode(pairs))
+  io.save(set_path(folder), bytes)
 }
 
 // The old report goes first and the new one last. So wherever this is cut short, a report in the

@@ -38,7 +38,7 @@ test "a report is never left beside another set's coordinates" {
 test "a save that's cut short leaves the old set or the new one" {
   run_as_written()
   io.make_folders("study")
-  save("study", set_with_left_count(2))
-  cut_short(() => save("study", set_with_left_count(3)))
+  save("study", saved.encode(set_with_left_count(2)))
+  cut_short(() => save("study", saved.encode(set_with_left_count(3))))
   expect [set_with_left_count(2), set_with_left_count(3)].has(load("study").0)
 }

@@ -10,9 +10,9 @@ import extra/term_ui as ui
 import ./app { App }
 import ./exported { Export }
 import ./folder
-import ./pair { Pair }
 import ./saved
-import ./view
+import ./set_file { SetFile }
+import ./view { FileWarnings }
 
 // Arranges pairs of dot pictures for number studies. FOLDER holds the set, and is made if it's new.
 data Options { folder: cli.File }
@@ -32,75 +32,40 @@ claim never uses files except [
 ]
 
 // Nor is it saved without a look at what set.json holds now.
-claim never uses folder.save except [Work.save]
+claim never uses folder.save except [SetFile.save]
+claim never uses SetFile.save except [Work.save]
 
 // How long the program has to finish after a signal such as SIGTERM.
 const time_to_stop = 5s
 
 const save_interval = 500ms
 
-type Work {
-  app: App,
-  // The pairs that were last read or saved. After a failed save, what's there isn't known.
-  on_disk: Frozen<List<Pair>>?,
-  // What set.json holds unless it's changed from outside. A failed save may leave either of two.
-  expected: Frozen<List<List<u8>>>,
-  last_export: Export,
-}
+type Work { app: App, set_file: SetFile, last_export: Export }
 
 type Failure { message: LogLine }
 
-fn one_of(contents: [List<u8>?]) -> Frozen<List<List<u8>>> {
-  Frozen.of(contents.filter_map(bytes => bytes))
+fn Work.warnings(self) -> FileWarnings {
+  FileWarnings {
+    is_export_out_of_date: @last_export.is_out_of_date,
+    save_problem: @set_file.problem(),
+    latest_outside_copy: @set_file.outside_copies.last(),
+  }
 }
 
-fn Work.is_saved(self) -> Bool { @on_disk is some(pairs) and pairs.value == @app.pairs }
+fn Work.is_saved(self) -> Bool { @set_file.has_saved(@app.pairs) }
 
 fn Work.save(edit self, path: Path) {
-  // Work only counts as saved once these very pairs have been written.
+  // It's the whole of the open set that's saved.
   claim @app.pairs == old @app.pairs and @is_saved() == succeeds
-  claim before folder.save(to, pairs) { to == path and pairs == old @app.pairs }
-  claim if succeeds { (old self).is_saved() or folder.save returned _ }
+  claim before SetFile.save(_, to, pairs) { to == path and pairs == old @app.pairs }
+  claim if succeeds { SetFile.save returned _ }
 
-  // It always looks, and only leaves the file as it is if that holds what was expected.
-  claim before folder.read_set(from) { from == path }
-  claim if succeeds {
-    folder.save returned _
-      or any folder.read_set(_) returned some(bytes) { (old @expected).value.has(bytes) }
-  }
-
-  // Anything else is kept before it's saved over, and the researcher is told. Nothing more is kept.
-  claim before folder.save(_, _) {
-    last folder.read_set returned found
-      and if found is some(bytes) {
-        (old @expected).value.has(bytes) or folder.keep_copy(path, bytes) returned _
-      }
-  }
-
-  claim every folder.keep_copy(_, _) returned name { @app.outside_copies.has(name) }
-  claim before folder.keep_copy(_, bytes) { not (old @expected).value.has(bytes) }
-
-  was_saved = @is_saved()
-  @on_disk = none
-  found = folder.read_set(path)
-  is_expected = found is some(bytes) and @expected.value.has(bytes)
-  if found is some(bytes) and not is_expected {
-    @app.outside_copies.push(folder.keep_copy(path, bytes))
-  }
-
-  if not (was_saved and is_expected) {
-    written = saved.encode(@app.pairs).into_bytes()
-    @expected = one_of([found, written])
-    folder.save(path, @app.pairs)
-    @expected = one_of([written])
-  }
-
-  (@on_disk, @app.save_problem) = (Frozen.of(@app.pairs), none)
+  @set_file.save(path, @app.pairs)
 }
 
-// Editing goes on after a failed save, which is shown until a later one succeeds.
+// Editing goes on after a failed save. `warnings` has the reason until a later one succeeds.
 fn Work.save_or_warn(edit self, path: Path) {
-  @save(path) catch e { @app.save_problem = "{e}" }
+  @save(path) catch _ {}
 }
 
 fn Work.autosave(edit self, path: Path) {
@@ -129,7 +94,7 @@ fn Work.save_or_print(edit self, path: Path) {
 
 // Repeats the warnings that still matter once the screen has closed.
 fn Work.print_warnings(self, path: Path) {
-  for name in @app.outside_copies {
+  for name in @set_file.outside_copies {
     print_warning("set.json was changed from outside, and that version is kept as {name}")
   }
 
@@ -164,7 +129,7 @@ fn open(path: Path) -> Work {
 
   app = App.new(pairs, Random.below(Int.max_value()))
   last_export = folder.read_export(path, app.pairs)
-  Work { app, on_disk: Frozen.of(pairs), expected: one_of([bytes]), last_export }
+  Work { app, set_file: SetFile.new(pairs, bytes), last_export }
 }
 
 // Takes over the terminal, runs the view until it ends, and then puts the terminal back.
@@ -173,7 +138,7 @@ fn run_on_screen(edit work: Work, path: Path) -> ui.Ending {
     options = ui.Options { uses_mouse: false, uses_alt: false }
     ui.run(edit work, options, (edit draft, edit provider) => with ui.View = edit provider {
       draft.last_export.compare_with(draft.app.pairs)
-      view.show(edit draft.app, draft.last_export.is_out_of_date)
+      view.show(edit draft.app, draft.warnings())
       if ui.is_pressed(:char('e')) {
         export(edit draft.app, path)
 

@@ -5,6 +5,7 @@ import system { FakeDisk, FakeEnv, FakeLog, FakeStdin, FakeStdout }
 import tasks
 import unix { FakeTerminal }
 import extra/tui
+import ./pair { Pair }
 import ./report { coordinates, report }
 import ./samples { panel_of, row_of, small_pair }
 import ./verdict
@@ -169,11 +170,11 @@ test "the warning of a failed save goes once one succeeds" {
   run_as_written()
   var work = open("study")
   work.save_or_warn("study")
-  expect work.app.save_problem is not none
+  expect work.warnings().save_problem is not none
 
   io.make_folders("study")
   work.save_or_warn("study")
-  expect work.app.save_problem is none
+  expect work.warnings().save_problem is none
 }
 
 test "work that can't be saved is said to be, and printed at the end" {
@@ -351,7 +352,7 @@ test "a save that fails at any point causes no copy, and repeats none" {
   Fs.failing_changes = []
   work.save("study")
   copies = io.list_names("study").filter(name => name.starts_with("set.outside-"))
-  expect saved_set() == work.app.pairs and copies == work.app.outside_copies
+  expect saved_set() == work.app.pairs and copies == work.set_file.outside_copies
   expect copies.map(name => io.read_text("study/{name}"))
     == if is_replaced { ["theirs"] } else { [] }
 }

@@ -2,7 +2,7 @@
 import extra/term_ui as ui
 import ./app { App }
 import ./pair { Pair }
-import ./view
+import ./view { FileWarnings }
 
 pub const up = "\x1b[A"
 pub const down = "\x1b[B"
@@ -16,7 +16,11 @@ pub const backspace = "\x7f"
 // Returns the text on the screen.
 pub fn type_into(edit app: App, edit session: ui.Session, typed: Str) -> Text {
   session.send_keys(typed, uses_alt: false)
-  session.render((edit provider) => with ui.View = edit provider { view.show(edit app) }).text()
+  session
+    .render((edit provider) => with ui.View = edit provider {
+      view.show(edit app, FileWarnings {})
+    })
+    .text()
 }
 
 // Returns the state and the text on the screen after these keys are typed.

@@ -17,19 +17,26 @@ const good = Style { color: :green }
 const caution = Style { color: :yellow }
 const warning = Style { color: :red, bold: true }
 
+// What's wrong with the set's files. Each has a row of its own, which no key clears.
+pub data FileWarnings {
+  is_export_out_of_date: Bool = false,
+  save_problem: Text? = none,
+  latest_outside_copy: Text? = none,
+}
+
 // This runs again after every key or timer, so the state is only changed inside a handler.
-pub fn show(edit app: App, is_export_out_of_date: Bool = false) {
+pub fn show(edit app: App, files: FileWarnings) {
   ui.with_size((columns, rows) => panels(app, columns, rows))
 
   // This comes and goes often, so it's above the table, which then stays where it is.
-  if is_export_out_of_date {
+  if files.is_export_out_of_date {
     ui.label("EXPORT OUT OF DATE", style: warning, align: :center)
   }
 
   measures(app)
   ui.column(height: :fixed(2), () => status(app))
-  if app.save_problem is some(problem) { ui.label("NOT SAVED: {problem}", style: warning) }
-  if app.outside_copies.last() is some(name) {
+  if files.save_problem is some(problem) { ui.label("NOT SAVED: {problem}", style: warning) }
+  if files.latest_outside_copy is some(name) {
     ui.label("CHANGED FROM OUTSIDE: the other set.json is kept as {name}", style: warning)
   }
 

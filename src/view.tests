@@ -113,8 +113,13 @@ test "a flag on a measure that's matched in every pair is called slight" {
 test "no warning hides another, or a message of two lines" {
   var app = App.new([small_pair()], 1), session = ui.Session.new((80, 24))
   app.warn("word ".repeat(28) + "last")
-  (app.save_problem, app.outside_copies) = ("the disk is full", ["set.outside-1.json"])
-  frame = session.render((edit provider) => with ui.View = edit provider { show(edit app, true) })
+  files = FileWarnings {
+    is_export_out_of_date: true,
+    save_problem: "the disk is full",
+    latest_outside_copy: "set.outside-1.json",
+  }
+
+  frame = session.render((edit provider) => with ui.View = edit provider { show(edit app, files) })
   expect frame.text()
     .contains(each("EXPORT OUT OF DATE", "word last", "NOT SAVED", "set.outside-1.json", "q quit"))
 }
