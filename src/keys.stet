@@ -1,9 +1,10 @@
-// What each key does on the main screen, apart from e, which main.stet takes since it writes files.
+// What each key does on the main screen.
 import extra/term_ui as ui
 import extra/tui { Key }
 import ./app {
   App, Notice, adjusts_fairly, balances_fairly, centres_fairly, tells_outcome, tells_verdict,
 }
+import ./knob { Draft }
 import ./measure { Measure }
 
 pub const help = """
@@ -30,8 +31,17 @@ pub const help = """
   10% apart, or else UNBALANCED. Counts may be one apart if neither is 0.
   """
 
-// Returns false if the key means nothing.
+// This one writes files, so `press` leaves it to work.stet.
+pub const export: Key = :char('e')
+
+// These can take seconds, so the set is saved before them.
+pub fn starts_search(key: Key) -> Bool { key is :char('m' | 'b') }
+
+// Returns false if it doesn't handle the key.
 pub fn press(edit app: App, key: Key) -> Bool {
+  // Every search turns knobs, so a new key for one can't be left out of `starts_search`.
+  claim if not starts_search(key) { Draft.turned never called }
+
   claim if key is :char('m') {
     adjusts_fairly(old app, app) and tells_outcome(app.notice, app.pair(), old app.target)
   }

@@ -21,7 +21,7 @@ with Env = FakeEnv { vars: Map(), arguments: ["study"] },
 // How many changes the disk makes before one fails.
 type FewChanges = Int where 0 <= it < 16
 
-fn start_with(pairs: [Pair]) { start_with_text(saved.encode(pairs)) }
+pub fn start_with(pairs: [Pair]) { start_with_text(saved.encode(pairs)) }
 
 // Makes the folder, with this text as its set.json.
 fn start_with_text(text: Str) {
@@ -38,7 +38,7 @@ fn while_it_runs<E>(meanwhile: concurrent fn() fails E) {
   expect exit_code == 0
 }
 
-fn saved_set() -> List<Pair> { folder.load("study").0 }
+pub fn saved_set() -> List<Pair> { folder.load("study").0 }
 
 fn saved_counts() -> List<(Size, Size)> {
   saved_set().map(pair => (pair.left.count(), pair.right.count()))
@@ -164,17 +164,6 @@ test "a save that failed is tried again, with no key pressed" {
     _ = tasks.sleep(1s)
     expect saved_counts() == [(8, 16)]
   })
-}
-
-test "the warning of a failed save goes once one succeeds" {
-  run_as_written()
-  var work = open("study")
-  work.save_or_warn("study")
-  expect work.warnings().save_problem is not none
-
-  io.make_folders("study")
-  work.save_or_warn("study")
-  expect work.warnings().save_problem is none
 }
 
 test "work that can't be saved is said to be, and printed at the end" {
@@ -336,25 +325,6 @@ test "if the copy can't be kept, the file is left alone and the save has failed"
   Fs.denied = []
   expect exit_code == 1 and printed().contains(`{"pairs":[{"left":[{"x":4000,"y":4000,`)
   expect io.list_names("study") == ["set.json"] and io.read_text("study/set.json") == theirs
-}
-
-test "a save that fails at any point causes no copy, and repeats none" {
-  start_with([small_pair()])
-  var work = open("study")
-  is_replaced = each(true, false)
-  if is_replaced { io.save("study/set.json", "theirs") }
-  for _ in 0..2 {
-    work.app.resize_all(1)
-    Fs.failing_changes = [each(0..16)]
-    work.save_or_warn("study")
-  }
-
-  Fs.failing_changes = []
-  work.save("study")
-  copies = io.list_names("study").filter(name => name.starts_with("set.outside-"))
-  expect saved_set() == work.app.pairs and copies == work.set_file.outside_copies
-  expect copies.map(name => io.read_text("study/{name}"))
-    == if is_replaced { ["theirs"] } else { [] }
 }
 
 test "a change from outside is kept and named however the program ends" {
