@@ -9,6 +9,7 @@ import ./measure { Measure }
 import ./pair { Pair, Side, is_within_one_percent }
 import ./panel { Misfit, Panel }
 import ./scatter { scattered_pair }
+import ./undo { UndoableSet, adds_no_step, adds_step_for_all }
 import ./verdict { is_balanced, unbalanced }
 
 table Steps | move: Int | resize: Int {
@@ -24,18 +25,14 @@ const welcome = "Arrows move, Space places a dot, + and - resize it, and Tab cha
 // The answer to the last key.
 pub data Notice { text: Text = "", is_warning: Bool = false }
 
-// What has to be done to the pairs to undo an edit.
-type Undo = restore(Size, Pair) | remove(Size) | insert(Size, Pair) | restore_all(List<Pair>)
-
-// A dot's whole journey is one step of undo, so only its first move is recorded.
+// A dot that's being carried is `lifted` until its first move.
 type Hand = empty | lifted | moving
 
 // A dialog that covers the main screen.
 pub type Dialog = new_pair | delete_pair | report | help
 
 pub type App {
-  pub readonly pairs: List<Pair>,
-  pub readonly current: Size = 0,
+  pub readonly set: UndoableSet,
   pub readonly side: Side = :left,
   pub readonly x: Coordinate = 5000,
   pub readonly y: Coordinate = 5000,
@@ -46,10 +43,8 @@ pub type App {
   pub typed_numbers: Text = "",
   hand: Hand = :empty,
   steps: Steps = :coarse,
-  // Frozen, since the whole state is copied for each key.
-  history: List<Frozen<Undo>> = [],
   rng: Rng,
-} where current < pairs.size
+}
 
 // With no pairs, it starts with 8 dots against 16.
 pub fn App.new(take pairs: List<Pair>, seed: Int) -> App {
@@ -58,10 +53,10 @@ pub fn App.new(take pairs: List<Pair>, seed: Int) -> App {
     pairs.push(scattered_pair(8, 16, edit rng) else panic("16 dots fit"))
   }
 
-  App { pairs, rng, notice: Notice { text: welcome } }
+  App { set: UndoableSet.new(pairs), rng, notice: Notice { text: welcome } }
 }
 
-pub fn App.pair(self) -> read Pair { @pairs[@current] }
+pub fn App.pair(self) -> read Pair { @set.pair() }
 
 fn App.panel(self) -> read Panel { @pair().panel(@side) }
 
@@ -83,18 +78,9 @@ fn App.ask_for_dot(edit self) {
   @warn("There's no dot under the cursor. Press . to go to one.")
 }
 
-fn App.set_pair(edit self, take pair: Pair) {
-  if pair == @pair() { return }
-  @record(:restore(@current, @pair()))
-  @pairs[@current] = pair
+fn App.set_panel(edit self, take panel: Panel) {
+  @set.replace_pair(@pair().with_panel(@side, panel))
 }
-
-fn App.record(edit self, take undo: Undo) {
-  @history.push(Frozen.of(undo))
-  if @hand is :moving { @hand = :lifted }
-}
-
-fn App.set_panel(edit self, take panel: Panel) { @set_pair(@pair().with_panel(@side, panel)) }
 
 pub fn App.switch_side(edit self) { (@side, @hand) = (@side.other(), :empty) }
 
@@ -110,9 +96,7 @@ pub fn App.move(edit self, across: Int, down: Int) {
   if @is_carrying() and @chosen() is some((index, dot)) {
     moved = dot_at(dot.x + dx, dot.y + dy, dot.radius) else return @refuse(:off_panel)
     panel = @panel().replacing(index, moved) catch misfit { return @refuse(misfit) }
-    is_under_way = @hand is :moving
-    @set_panel(panel)
-    if is_under_way { _ = @history.pop() }
+    @set.carry_dot(@pair().with_panel(@side, panel), is_first_move: @hand is :lifted)
     (@x, @y, @hand) = (moved.x, moved.y, :moving)
   } else {
     (@x, @y) = ((@x + dx).clamp(0, panel_size), (@y + dy).clamp(0, panel_size))
@@ -174,10 +158,10 @@ fn App.refuse_shrinking(edit self) { @warn("A radius can't be under {hundredths(
 // "Centred" exactly if the picture now is. Otherwise it's a warning, and no dot has moved.
 pub spec fn centres_fairly(before: App, after: App) -> Bool {
   (was, now, side) = (before.pair(), after.pair(), before.side)
-  after.current == before.current
-    and after.pairs.size == before.pairs.size
-    and (every i in 0..before.pairs.size {
-      i == before.current or after.pairs[i] == before.pairs[i]
+  after.set.current == before.set.current
+    and after.set.pairs.size == before.set.pairs.size
+    and (every i in 0..before.set.pairs.size {
+      i == before.set.current or after.set.pairs[i] == before.set.pairs[i]
     })
     and is_same_picture(was.panel(side), now.panel(side))
     and now.panel(side.other()) == was.panel(side.other())
@@ -206,7 +190,8 @@ pub fn App.centre_picture(edit self) {
 
 // Goes to the next pair for 1, and the one before for -1.
 pub fn App.turn_page(edit self, direction: Int) {
-  (@current, @hand) = ((@current + direction).floor_mod(@pairs.size), :empty)
+  @set.turn_page(direction)
+  @hand = :empty
 }
 
 pub fn App.ask_for_numbers(edit self) { (@dialog, @typed_numbers) = (:new_pair, "") }
@@ -218,44 +203,22 @@ pub fn App.add_pair(edit self) {
 
   pair =
     scattered_pair(left, right, edit @rng) else return @warn("There's no room for so many dots.")
-  @record(:remove(@pairs.size))
-  @pairs.push(pair)
-  (@current, @hand, @dialog, @notice) = (@pairs.size - 1, :empty, none, Notice {})
+  @set.add_pair(pair)
+  (@hand, @dialog, @notice) = (:empty, none, Notice {})
 }
 
-// A set always has a pair, so the only one is emptied instead.
 pub fn App.delete_pair(edit self) {
-  if @pairs.size == 1 {
-    if @pair() == Pair.empty() { return @warn("The only pair is already empty.") }
-    @set_pair(Pair.empty())
-  } else {
-    index = @current
-    @record(:insert(index, @pair()))
-    @remove_pair(index)
+  if @set.pairs.size == 1 and @pair() == Pair.empty() {
+    return @warn("The only pair is already empty.")
   }
 
+  @set.delete_pair()
   @hand = :empty
   @say("Deleted the pair. Press u to undo.")
 }
 
-fn App.remove_pair(edit self, index: Size) {
-  @current = min(index, @pairs.size - 2)
-  _ = @pairs.remove(index)
-}
-
-// Undoes the last edit, and goes to the pair that it was made in, unless it was made in them all.
 pub fn App.undo(edit self) {
-  last = @history.pop() else return @warn("There's nothing to undo.")
-  match last.value {
-    :restore(index, pair) => (@pairs[index], @current) = (pair, index)
-    :remove(index) => @remove_pair(index)
-    :insert(index, pair) => {
-      @pairs.insert(index, pair)
-      @current = index
-    }
-    :restore_all(pairs) => @pairs = pairs
-  }
-
+  if not @set.undo() { return @warn("There's nothing to undo.") }
   @hand = :empty
   @say("Undone.")
 }
@@ -275,16 +238,18 @@ pub fn App.toggle_lock(edit self) {
 
 // The current pair has had a fair adjustment, under the lock, and no other pair has changed.
 pub spec fn adjusts_fairly(before: App, after: App) -> Bool {
-  after.current == before.current
-    and after.pairs.size == before.pairs.size
+  after.set.current == before.set.current
+    and after.set.pairs.size == before.set.pairs.size
     and is_fair_adjustment(
-      before.pairs[before.current],
-      after.pairs[before.current],
+      before.set.pairs[before.set.current],
+      after.set.pairs[before.set.current],
       before.side,
       before.target,
       before.locked,
     )
-    and every i in 0..before.pairs.size { i == before.current or after.pairs[i] == before.pairs[i] }
+    and every i in 0..before.set.pairs.size {
+      i == before.set.current or after.set.pairs[i] == before.set.pairs[i]
+    }
 }
 
 // The notice begins with the truth about the chosen measure, and a miss is a warning.
@@ -298,9 +263,9 @@ pub spec fn tells_outcome(notice: Notice, pair: Pair, target: Measure) -> Bool {
 
 // Adjusts the current panel until the chosen measure matches the other panel's.
 pub fn App.match_target(edit self) {
-  claim @pairs.size == (old @pairs).size and every i in 0..@pairs.size {
-    @pairs[i].left.count() == (old @pairs)[i].left.count()
-      and @pairs[i].right.count() == (old @pairs)[i].right.count()
+  claim @set.pairs.size == (old @set.pairs).size and every i in 0..@set.pairs.size {
+    @set.pairs[i].left.count() == (old @set.pairs)[i].left.count()
+      and @set.pairs[i].right.count() == (old @set.pairs)[i].right.count()
   }
 
   claim adjusts_fairly(old self, self)
@@ -308,7 +273,7 @@ pub fn App.match_target(edit self) {
   claim tells_outcome(@notice, @pair(), @target)
 
   before = copy @pair()
-  @set_pair(adjusted(before, @side, @target, @locked))
+  @set.replace_pair(adjusted(before, @side, @target, @locked))
   @hand = :empty
   @notice = outcome(before, @pair(), @target, @locked)
 }
@@ -348,14 +313,12 @@ fn outcome(before: Pair, after: Pair, target: Measure, locked: Measure?) -> Noti
 
 // The set is as it was, with no new step of undo. Or it has had a fair gain, which is one step.
 pub spec fn balances_fairly(before: App, after: App) -> Bool {
-  after.current == before.current
-    and if after.pairs == before.pairs {
-      after.history.size == before.history.size
+  after.set.current == before.set.current
+    and if after.set.pairs == before.set.pairs {
+      adds_no_step(before.set, after.set)
     } else {
-      is_fair_gain(before.pairs, after.pairs, before.locked)
-        and after.history.size == before.history.size + 1
-        and after.history[before.history.size].value is :restore_all(pairs)
-        and pairs == before.pairs
+      is_fair_gain(before.set.pairs, after.set.pairs, before.locked)
+        and adds_step_for_all(before.set, after.set)
     }
 }
 
@@ -371,17 +334,14 @@ pub spec fn tells_verdict(notice: Notice, pairs: [Pair]) -> Bool {
 // Adjusts the whole set toward balance on all five measures.
 pub fn App.balance_set(edit self) {
   claim balances_fairly(old self, self) and @locked == old @locked
-  claim tells_verdict(@notice, @pairs)
+  claim tells_verdict(@notice, @set.pairs)
 
-  pairs = balanced(@pairs, @locked)
-  has_changed = pairs != @pairs
-  if has_changed {
-    before = replace(edit @pairs, pairs)
-    @record(:restore_all(before))
-  }
+  pairs = balanced(@set.pairs, @locked)
+  has_changed = pairs != @set.pairs
+  if has_changed { @set.replace_all(pairs) }
 
   @hand = :empty
-  @notice = balance_outcome(@pairs, has_changed)
+  @notice = balance_outcome(@set.pairs, has_changed)
 }
 
 // The names come first, so that all five fit on one line. No other measure is named.

@@ -37,7 +37,7 @@ test "the smallest dot can't be shrunk, or carried over the edge" {
   pair = Pair { ..Pair.empty(), left: panel_of([(5000, 9900, 50)]) }
   (typed, refusal) = each((".f-", "can't be under 0.50"), (".\r{down}", "off the panel"))
   (app, screen) = after([pair], typed)
-  expect app.pairs == [pair] and screen.contains(refusal)
+  expect app.set.pairs == [pair] and screen.contains(refusal)
 }
 
 test "a key that needs a dot says so" {

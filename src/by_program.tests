@@ -24,7 +24,7 @@ test "one measure is matched and locked, and then a second is matched" {
 test "a match changes one panel of one pair, and keeps the lock" {
   pair = Pair { left: row_of(3, 300), right: row_of(6, 300) }
   (app, screen) = after([pair, pair, pair], "]\t4l1m")
-  expect app.pairs == [pair, Pair { ..pair, right: app.pair().right, asked: [:area] }, pair]
+  expect app.set.pairs == [pair, Pair { ..pair, right: app.pair().right, asked: [:area] }, pair]
   expect table_words(screen, "apart").starts_with("apart matched")
 
   // The band was 50 × 6, and a dot of radius 3 at its ends, which is 328.2743.
@@ -48,25 +48,27 @@ test "m against an empty panel records each request, and changes no dot" {
     typed += "{Int(measure) + 1}m"
     (app, screen) = after([pair], typed)
     expect screen.contains("NOT REACHED: {measure.label}. A panel has too few dots.")
-    expect lines_starting(app.pairs, "NOT REACHED").size == Int(measure) + 1
+    expect lines_starting(app.set.pairs, "NOT REACHED").size == Int(measure) + 1
     expect app.pair().left.dots == pair.left.dots
   }
 }
 
 test "b balances twelve new pairs, a second changes nothing, and one u takes it all back" {
   (before, _) = after([], twelve_pairs)
-  expect lines_starting(before.pairs, "UNBALANCED total area")
+  expect lines_starting(before.set.pairs, "UNBALANCED total area")
     == ["UNBALANCED total area: higher in 12 (12 strong), lower in 0 (0 strong)"]
 
   (once, screen) = after([], twelve_pairs + "b")
   expect screen.contains("Balanced on all five measures. Press u to undo.")
   expect table_words(screen, "set") == "set" + " balanced".repeat(5)
-  expect lines_starting(once.pairs, "balanced").size == 5 and not once.notice.is_warning
-  expect once.pairs.all(pair => (pair.left.dots + pair.right.dots).all(dot => dot.radius >= 100))
+  expect lines_starting(once.set.pairs, "balanced").size == 5 and not once.notice.is_warning
+  expect once.set.pairs.all(
+    pair => (pair.left.dots + pair.right.dots).all(dot => dot.radius >= 100)
+  )
 
   (twice, _) = after([], twelve_pairs + "bb")
-  expect twice.pairs == once.pairs and twice.notice.text.starts_with("Balanced")
-  expect after([], twelve_pairs + "bbu").0.pairs == before.pairs
+  expect twice.set.pairs == once.set.pairs and twice.notice.text.starts_with("Balanced")
+  expect after([], twelve_pairs + "bbu").0.set.pairs == before.set.pairs
 }
 
 test "neither b nor its undo turns the page" {
@@ -80,15 +82,15 @@ test "with dot size locked, b names just the measures that it couldn't balance" 
     "NOT REACHED: total area, total outline still unbalanced. Press u to undo."
   )
   expect app.notice.is_warning and app.locked == :size
-  expect app.pairs.all(pair => pair.status(:size) == :matched)
+  expect app.set.pairs.all(pair => pair.status(:size) == :matched)
 }
 
 test "b keeps the matches that were asked for, and asks for none" {
   (app, screen) = after([], twelve_pairs + "]m".repeat(4) + "b")
   expect screen.contains("NOT REACHED: total outline, dot size still unbalanced.")
-  expect app.pairs[..4].all(pair => pair.status(:area) == :matched and pair.asked == [:area])
-  expect app.pairs[4..].all(pair => pair.asked == [])
-    and lines_starting(app.pairs, "NOT REACHED") == []
+  expect app.set.pairs[..4].all(pair => pair.status(:area) == :matched and pair.asked == [:area])
+  expect app.set.pairs[4..].all(pair => pair.asked == [])
+    and lines_starting(app.set.pairs, "NOT REACHED") == []
 }
 
 test "the starting pair can't be balanced alone" {
@@ -104,57 +106,57 @@ test "if b gains nothing it isn't a step of undo, and all five names can be read
     + List.filled(3, Pair { left: Panel.empty(), right: row_of(3, 300) })
   (app, screen) = after(pairs, "3lb")
   expect screen.contains("NOT REACHED: total area, total outline, spacing, band area, dot size")
-  expect prose(screen).contains("still unbalanced. No dot has changed.") and app.pairs == pairs
+  expect prose(screen).contains("still unbalanced. No dot has changed.") and app.set.pairs == pairs
   expect after(pairs, "3lbu").1.contains("There's nothing to undo.")
 }
 
 test "a dot that's being carried is put down by b, and its move is undone separately" {
   (moved, _) = after([], "n16 8\r.\rf{up}")
-  expect after([], "n16 8\r.\rf{up}b{up}u").0.pairs == moved.pairs
+  expect after([], "n16 8\r.\rf{up}b{up}u").0.set.pairs == moved.set.pairs
 }
 
 test "c centres one panel of one pair, and one u takes it back" {
   pair = small_pair()
   (app, screen) = after([pair, pair], "]c")
   expect screen.contains("Centred the picture.") and not app.notice.is_warning
-  expect app.pairs[0] == pair
+  expect app.set.pairs[0] == pair
     and coordinates([app.pair()]).lines()[1..] == [
       "1,left,1,40.00,40.00,3.00",
       "1,left,2,60.00,40.00,3.00",
       "1,left,3,50.00,70.00,3.00",
       "1,right,1,70.00,70.00,3.00",
     ]
-  expect after([pair, pair], "]cu").0.pairs == [pair, pair]
+  expect after([pair, pair], "]cu").0.set.pairs == [pair, pair]
 }
 
 test "a second c says Centred, and isn't a step of undo" {
   start = on_the_left([(4000, 3000, 300), (5001, 5003, 300)])
   (app, _) = after(start, each("c", "cc"))
-  expect app.pairs == on_the_left([(4499, 3998, 300), (5500, 6001, 300)])
+  expect app.set.pairs == on_the_left([(4499, 3998, 300), (5500, 6001, 300)])
   expect app.notice.text.starts_with("Centred") and not app.notice.is_warning
-  expect after(start, "ccu").0.pairs == start
+  expect after(start, "ccu").0.set.pairs == start
 }
 
 test "a slide that rounds to nothing is called Centred" {
   start = on_the_left([(4000, 5000, 300), (5000, 5000, 300), (6001, 5000, 300)])
   (app, _) = after(start, "c")
-  expect app.pairs == start and app.notice.text.starts_with("Centred")
+  expect app.set.pairs == start and app.notice.text.starts_with("Centred")
   expect after(start, "cu").1.contains("There's nothing to undo.")
 }
 
 test "c puts down a dot that's being carried, and the cursor goes with it" {
   start = on_the_left([each((1000, 9000, 300), (5000, 5000, 300))])
   (app, _) = after(start, ".\rc")
-  expect app.pairs == on_the_left([(5000, 5000, 300)]) and (app.x, app.y) == (5000, 5000)
+  expect app.set.pairs == on_the_left([(5000, 5000, 300)]) and (app.x, app.y) == (5000, 5000)
 
   (later, _) = after(start, ".\rc{up}")
-  expect later.pairs == app.pairs and (later.x, later.y) == (5000, 4750)
+  expect later.set.pairs == app.set.pairs and (later.x, later.y) == (5000, 4750)
 }
 
 test "carrying a dot and then centring are undone separately" {
   start = on_the_left([(1000, 9000, 300)])
-  expect after(start, ".\r{up}{up}cu").0.pairs == on_the_left([(1000, 8500, 300)])
-  expect after(start, ".\r{up}{up}cuu").0.pairs == start
+  expect after(start, ".\r{up}{up}cu").0.set.pairs == on_the_left([(1000, 8500, 300)])
+  expect after(start, ".\r{up}{up}cuu").0.set.pairs == start
 }
 
 test "the cursor keeps its place on a dot that slides, and otherwise stays where it is" {
@@ -179,7 +181,7 @@ test "if a dot would slide off the panel, c warns and moves nothing" {
   start = on_the_left([(500, 2000, 300), (1500, 2000, 300), (9500, 2000, 300)])
   (app, screen) = after(start, ".\rc")
   expect screen.contains("No room: a dot would be off the panel.") and app.notice.is_warning
-  expect app.pairs == start and (app.x, app.y) == (500, 2000) and not app.is_carrying()
+  expect app.set.pairs == start and (app.x, app.y) == (500, 2000) and not app.is_carrying()
   expect after(start, "cu").1.contains("There's nothing to undo.")
 }
 
@@ -194,5 +196,5 @@ test "centring both panels keeps the lock, the match and the report" {
   dots = app.pair().panel(each(Side.all)).dots
   expect dots.sum(dot => dot.x - 5000) == 0 and dots.all(dot => dot.y == 5000)
   expect app.locked == :area and app.pair().status(:area) == :matched
-  expect app.pair().asked == [:area] and report(app.pairs) == report(before.pairs)
+  expect app.pair().asked == [:area] and report(app.set.pairs) == report(before.set.pairs)
 }

@@ -47,7 +47,7 @@ pub fn press(edit app: App, key: Key) -> Bool {
   }
 
   claim if key is :char('b') {
-    balances_fairly(old app, app) and tells_verdict(app.notice, app.pairs)
+    balances_fairly(old app, app) and tells_verdict(app.notice, app.set.pairs)
   }
 
   claim if key is :char('c') { centres_fairly(old app, app) }
@@ -60,16 +60,16 @@ pub fn press(edit app: App, key: Key) -> Bool {
 
   // Apart from undo, no one key takes away a pair, or more than one dot of a panel.
   claim if key is not :char('u') {
-    app.pairs.size == (old app.pairs).size and every i in 0..app.pairs.size {
-      app.pairs[i].left.count() + 1 >= (old app.pairs)[i].left.count()
-        and app.pairs[i].right.count() + 1 >= (old app.pairs)[i].right.count()
+    app.set.pairs.size == (old app.set.pairs).size and every i in 0..app.set.pairs.size {
+      app.set.pairs[i].left.count() + 1 >= (old app.set.pairs)[i].left.count()
+        and app.set.pairs[i].right.count() + 1 >= (old app.set.pairs)[i].right.count()
     }
   }
 
   // Only balancing and undoing can reach a pair that isn't on the screen.
   claim if key is not :char('b' | 'u') {
-    app.pairs.size == (old app.pairs).size and every i in 0..app.pairs.size {
-      i == old app.current or app.pairs[i] == (old app.pairs)[i]
+    app.set.pairs.size == (old app.set.pairs).size and every i in 0..app.set.pairs.size {
+      i == old app.set.current or app.set.pairs[i] == (old app.set.pairs)[i]
     }
   }
 

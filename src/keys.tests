@@ -21,7 +21,7 @@ test "= enlarges a dot as + does, by the step that f says" {
 test "Delete and Backspace each remove a dot, and u brings them back in their order" {
   typed = ".{delete}.{backspace}"
   expect after([small_pair()], typed).0.pair().left == panel_of([(3000, 5000, 300)])
-  expect after([small_pair()], typed + "uu").0.pairs == [small_pair()]
+  expect after([small_pair()], typed + "uu").0.set.pairs == [small_pair()]
 }
 
 test "Page Up and Page Down go round the pairs" {

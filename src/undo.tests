@@ -1,7 +1,6 @@
 // What u takes back, whatever was typed before it.
 import extra/term_ui as ui
 import ./app { App }
-import ./pair { Pair }
 import ./samples { panel_of, row_of }
 import ./typing { after, from_blank, left, right, type_into, up }
 
@@ -46,10 +45,14 @@ test "carrying a dot is one step of undo" {
   expect from_blank(" \r{up}+{up}{up}u").0.pair().left == panel_of([(5000, 4750, 325)])
 }
 
+test "a dot that's put down and picked up again starts another step" {
+  expect from_blank(" \r{up}\r\r{up}{up}u").0.pair().left == panel_of([(5000, 4750, 300)])
+}
+
 test "whatever is typed, undo leads back to the start" (choices: Choices) {
   start = [Pair { left: row_of(2, 300), right: row_of(3, 200) }]
   typed = choices.map(choice => editing_keys[choice % editing_keys.size]).join("")
-  expect after(start, typed + "u".repeat(choices.size)).0.pairs == start
+  expect after(start, typed + "u".repeat(choices.size)).0.set.pairs == start
 }
 
 test "whatever came before, u takes back just the last edit" (choices: Choices, last: u8) {
@@ -57,8 +60,10 @@ test "whatever came before, u takes back just the last edit" (choices: Choices, 
   typed = choices.map(choice => editing_keys[choice % editing_keys.size]).join("")
   edits = [" ", ".x", ".+", ">", "m", "b", "c", "Dy", "n2 3\r", ".\r{up}{up}"]
   edited = typed + edits[last % edits.size]
-  before = after(start, typed).0.pairs
-  if after(start, edited).0.pairs != before { expect after(start, edited + "u").0.pairs == before }
+  before = after(start, typed).0.set.pairs
+  if after(start, edited).0.set.pairs != before {
+    expect after(start, edited + "u").0.set.pairs == before
+  }
 }
 
 test "a key that changed nothing doesn't offer an undo" {
@@ -71,12 +76,12 @@ test "whenever a message offers an undo, u takes back that key alone" (choices: 
   for choice in choices {
     // The second press is the likelier to change nothing.
     for _ in 0..2 {
-      before = copy app.pairs
+      before = copy app.set.pairs
       _ = type_into(edit app, edit session, editing_keys[choice % editing_keys.size])
       if not app.notice.text.contains("u to undo") { continue }
       var undone = copy app
       undone.undo()
-      expect undone.pairs == before
+      expect undone.set.pairs == before
     }
   }
 }

@@ -41,7 +41,7 @@ pub fn show(edit app: App, files: FileWarnings) {
   }
 
   ui.row(gap: 2, () => {
-    ui.label("Pair {app.current + 1} of {app.pairs.size}", style: accent)
+    ui.label("Pair {app.set.current + 1} of {app.set.pairs.size}", style: accent)
     ui.label("1-5 pick  l lock  m match  r report  e export  ? keys  q quit", style: muted)
   })
 
@@ -50,7 +50,7 @@ pub fn show(edit app: App, files: FileWarnings) {
   match dialog {
     :new_pair => new_pair_dialog(edit app)
     :delete_pair => delete_dialog(edit app)
-    :report => reading_dialog(edit app, "Report", report(app.pairs))
+    :report => reading_dialog(edit app, "Report", report(app.set.pairs))
     :help => reading_dialog(edit app, "Keys", keys.help)
   }
 }
@@ -77,7 +77,7 @@ fn new_pair_dialog(edit app: App) {
 
 // It has no buttons, so that a stray Enter or Space can't answer it.
 fn delete_dialog(edit app: App) {
-  ui.dialog("delete pair", "Delete pair {app.current + 1}?", width: :fixed(60), () => {
+  ui.dialog("delete pair", "Delete pair {app.set.current + 1}?", width: :fixed(60), () => {
     (left, right) = (app.pair().left.count(), app.pair().right.count())
     ui.text(
       "It has {left.with_noun("dot", "dots")} on the left and {right.with_commas()} on the right."
@@ -137,7 +137,7 @@ fn measures(app: App) {
   }
 
   table_row("apart", measure => status_cell(pair, measure))
-  table_row("set", measure => set_cell(app.pairs, measure))
+  table_row("set", measure => set_cell(app.set.pairs, measure))
 }
 
 fn status_cell(pair: Pair, measure: Measure) -> (Text, Style) {

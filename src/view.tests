@@ -23,7 +23,7 @@ test "each side of the screen draws its own panel, of the current pair" {
 }
 
 test "any size of terminal will do" (columns: u8, rows: u8) {
-  expect after([], " ", (columns % 100, rows % 40)).0.pairs.size == 1
+  expect after([], " ", (columns % 100, rows % 40)).0.set.pairs.size == 1
 }
 
 test "the measures follow each edit" {
@@ -60,14 +60,15 @@ test "equal dots are as far apart in their totals as in their numbers" {
 
   (app, screen) = after([], typed)
   expect table_words(screen, "apart").starts_with("apart {apart} {apart} ")
-  expect last_pair_row(app.pairs, each(Measure.area, :outline)).ends_with(" {apart} not matched")
+  expect last_pair_row(app.set.pairs, each(Measure.area, :outline))
+    .ends_with(" {apart} not matched")
 }
 
 test "10 dots against 11 don't lean strongly, and so don't balance a strong lean" {
   expect table_words(after([], "\t<<<<").1, "apart").starts_with("apart 12.5% ")
   (app, screen) = after([], "\t<<<<n10 11\r")
   expect table_words(screen, "apart").starts_with("apart 10.0% ")
-  expect lines_starting(app.pairs, "UNBALANCED total area")
+  expect lines_starting(app.set.pairs, "UNBALANCED total area")
     == ["UNBALANCED total area: higher in 1 (0 strong), lower in 1 (1 strong)"]
 }
 

@@ -16,13 +16,13 @@ pub type Work { app: App, set_file: SetFile, last_export: Export }
 pub fn Work.open(path: Path) -> Work {
   (pairs, bytes) = folder.load(path)
   app = App.new(pairs, Random.below(Int.max_value()))
-  last_export = folder.read_export(path, app.pairs)
+  last_export = folder.read_export(path, app.set.pairs)
   Work { app, set_file: SetFile.new(pairs, bytes), last_export }
 }
 
 // This and `handle_file_events` run again after every key or timer.
 pub fn Work.show(edit self) {
-  @last_export.compare_with(@app.pairs)
+  @last_export.compare_with(@app.set.pairs)
   view.show(edit @app, @warnings())
 }
 
@@ -47,29 +47,29 @@ pub fn Work.handle_file_events(edit self, path: Path) {
 
 fn Work.export(edit self, path: Path) {
   // It's the whole set that's exported, and a failure is always a warning.
-  claim before folder.export(to, pairs) { to == path and pairs == old @app.pairs }
+  claim before folder.export(to, pairs) { to == path and pairs == old @app.set.pairs }
   claim @app.notice.is_warning or folder.export returned _
 
   {
-    folder.export(path, @app.pairs)
+    folder.export(path, @app.set.pairs)
     @app.say("Exported coordinates.csv and report.txt to {path.display()}.")
   } catch e {
     @app.warn("NOT EXPORTED: {e}")
   }
 
   // One that failed may still have changed the files.
-  @last_export = folder.read_export(path, @app.pairs)
+  @last_export = folder.read_export(path, @app.set.pairs)
 }
 
-fn Work.is_saved(self) -> Bool { @set_file.has_saved(@app.pairs) }
+fn Work.is_saved(self) -> Bool { @set_file.has_saved(@app.set.pairs) }
 
 fn Work.save(edit self, path: Path) {
   // It's the whole of the open set that's saved.
-  claim @app.pairs == old @app.pairs and @is_saved() == succeeds
-  claim before SetFile.save(_, to, pairs) { to == path and pairs == old @app.pairs }
+  claim @app.set.pairs == old @app.set.pairs and @is_saved() == succeeds
+  claim before SetFile.save(_, to, pairs) { to == path and pairs == old @app.set.pairs }
   claim if succeeds { SetFile.save returned _ }
 
-  @set_file.save(path, @app.pairs)
+  @set_file.save(path, @app.set.pairs)
 }
 
 // Editing goes on after a failed save. `warnings` has the reason until a later one succeeds.
@@ -80,11 +80,11 @@ fn Work.save_or_warn(edit self, path: Path) {
 // The last save. If it fails, the whole set is printed, so that it can still be kept.
 pub fn Work.save_or_print(edit self, path: Path) {
   claim if succeeds { @is_saved() } else { Console.print called }
-  claim before Console.print(text) { text == saved.encode(old @app.pairs) }
+  claim before Console.print(text) { text == saved.encode(old @app.set.pairs) }
 
   @save(path) catch e {
     @print_warnings(path)
-    Console.print(saved.encode(@app.pairs))
+    Console.print(saved.encode(@app.set.pairs))
     fail e
   }
 
@@ -97,7 +97,7 @@ fn Work.print_warnings(self, path: Path) {
     print_warning("set.json was changed from outside, and that version is kept as {name}")
   }
 
-  if folder.read_export(path, @app.pairs).is_out_of_date {
+  if folder.read_export(path, @app.set.pairs).is_out_of_date {
     print_warning("the export is out of date, so open the set again and press e")
   }
 }

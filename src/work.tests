@@ -109,7 +109,7 @@ test "a save that fails at any point causes no copy, and repeats none" {
   Fs.failing_changes = []
   work.save("study")
   copies = io.list_names("study").filter(name => name.starts_with("set.outside-"))
-  expect saved_set() == work.app.pairs and copies == work.set_file.outside_copies
+  expect saved_set() == work.app.set.pairs and copies == work.set_file.outside_copies
   expect copies.map(name => io.read_text("study/{name}"))
     == if is_replaced { ["theirs"] } else { [] }
 }
