@@ -3,19 +3,15 @@ import random { Rng }
 import ./adjust { adjusted, is_fair_adjustment }
 import ./balance { balanced }
 import ./centre { centred, is_centred, is_same_picture }
-import ./dot { Coordinate, Dot, dot_at, hundredths, min_radius, panel_size }
+import ./cursor { Cursor }
+import ./dot { Dot, dot_at, hundredths, min_radius }
 import ./fair { is_fair_gain }
 import ./measure { Measure }
-import ./pair { Pair, Side, is_within_one_percent }
+import ./pair { Pair, is_within_one_percent }
 import ./panel { Misfit, Panel }
 import ./scatter { scattered_pair }
 import ./undo { UndoableSet, adds_no_step, adds_step_for_all }
 import ./verdict { is_balanced, unbalanced }
-
-table Steps | move: Int | resize: Int {
-  coarse    | 250       | 25
-  fine      | 10        | 1
-}
 
 // The radius of the first dot that's placed on a panel.
 const first_radius = 300
@@ -25,24 +21,17 @@ const welcome = "Arrows move, Space places a dot, + and - resize it, and Tab cha
 // The answer to the last key.
 pub data Notice { text: Text = "", is_warning: Bool = false }
 
-// A dot that's being carried is `lifted` until its first move.
-type Hand = empty | lifted | moving
-
 // A dialog that covers the main screen.
 pub type Dialog = new_pair | delete_pair | report | help
 
 pub type App {
   pub readonly set: UndoableSet,
-  pub readonly side: Side = :left,
-  pub readonly x: Coordinate = 5000,
-  pub readonly y: Coordinate = 5000,
+  pub cursor: Cursor = Cursor.new(),
   pub target: Measure = :area,
   pub readonly locked: Measure? = none,
   pub notice: Notice = Notice {},
   pub dialog: Dialog? = none,
   pub typed_numbers: Text = "",
-  hand: Hand = :empty,
-  steps: Steps = :coarse,
   rng: Rng,
 }
 
@@ -58,15 +47,13 @@ pub fn App.new(take pairs: List<Pair>, seed: Int) -> App {
 
 pub fn App.pair(self) -> read Pair { @set.pair() }
 
-fn App.panel(self) -> read Panel { @pair().panel(@side) }
+fn App.panel(self) -> read Panel { @pair().panel(@cursor.side) }
 
 // Returns the dot that's under the cursor, and its index.
 pub fn App.chosen(self) -> (Size, Dot)? {
-  index = try @panel().dots.find_where(dot => dot.covers(@x, @y))
+  index = try @panel().dots.find_where(dot => dot.covers(@cursor.x, @cursor.y))
   (index, @panel().dots[index])
 }
-
-pub fn App.is_carrying(self) -> Bool { @hand is not :empty }
 
 pub fn App.say(edit self, text: Str) { @notice = Notice { text } }
 
@@ -79,27 +66,28 @@ fn App.ask_for_dot(edit self) {
 }
 
 fn App.set_panel(edit self, take panel: Panel) {
-  @set.replace_pair(@pair().with_panel(@side, panel))
+  @set.replace_pair(@pair().with_panel(@cursor.side, panel))
 }
 
-pub fn App.switch_side(edit self) { (@side, @hand) = (@side.other(), :empty) }
-
 pub fn App.toggle_steps(edit self) {
-  @steps = if @steps is :coarse { :fine } else { :coarse }
-  (move, resize) = (hundredths(@steps.move), hundredths(@steps.resize))
-  @say("Now in {@steps.name} steps: {move} to move, {resize} to resize.")
+  @cursor.toggle_steps()
+  (move, resize) = (hundredths(@cursor.steps.move), hundredths(@cursor.steps.resize))
+  @say("Now in {@cursor.steps.name} steps: {move} to move, {resize} to resize.")
 }
 
 // Moves the cursor by so many steps, with the dot that it's carrying.
 pub fn App.move(edit self, across: Int, down: Int) {
-  (dx, dy) = (across * @steps.move, down * @steps.move)
-  if @is_carrying() and @chosen() is some((index, dot)) {
+  (dx, dy) = (across * @cursor.steps.move, down * @cursor.steps.move)
+  if @cursor.is_carrying() and @chosen() is some((index, dot)) {
     moved = dot_at(dot.x + dx, dot.y + dy, dot.radius) else return @refuse(:off_panel)
     panel = @panel().replacing(index, moved) catch misfit { return @refuse(misfit) }
-    @set.carry_dot(@pair().with_panel(@side, panel), is_first_move: @hand is :lifted)
-    (@x, @y, @hand) = (moved.x, moved.y, :moving)
+    @set.carry_dot(
+      @pair().with_panel(@cursor.side, panel),
+      is_first_move: not @cursor.has_moved_its_dot(),
+    )
+    @cursor.carry_to(moved)
   } else {
-    (@x, @y) = ((@x + dx).clamp(0, panel_size), (@y + dy).clamp(0, panel_size))
+    @cursor.move_by(dx, dy)
   }
 }
 
@@ -111,25 +99,26 @@ pub fn App.jump(edit self, direction: Int) {
   }
 
   index = if @chosen() is some((from, _)) { (from + direction).floor_mod(count) } else { 0 }
-  dot = @panel().dots[index]
-  (@x, @y, @hand) = (dot.x, dot.y, :empty)
+  @cursor.put_down()
+  @cursor.go_to(@panel().dots[index])
 }
 
 pub fn App.toggle_carrying(edit self) {
   (_, dot) = @chosen() else return @ask_for_dot()
-  (@x, @y, @hand) = (dot.x, dot.y, if @is_carrying() { :empty } else { :lifted })
+  @cursor.go_to(dot)
+  if @cursor.is_carrying() { @cursor.put_down() } else { @cursor.pick_up() }
 }
 
 // The new dot is as large as the last one on the panel.
 pub fn App.place_dot(edit self) {
-  dot = Dot { x: @x, y: @y, radius: @panel().dots.last()?.radius else first_radius }
+  dot = Dot { x: @cursor.x, y: @cursor.y, radius: @panel().dots.last()?.radius else first_radius }
   @set_panel(@panel().adding(dot) catch misfit { return @refuse(misfit) })
 }
 
 pub fn App.remove_dot(edit self) {
   (index, _) = @chosen() else return @ask_for_dot()
   @set_panel(@panel().removing(index))
-  @hand = :empty
+  @cursor.put_down()
 }
 
 pub fn App.resize_dot(edit self, direction: Int) {
@@ -138,7 +127,7 @@ pub fn App.resize_dot(edit self, direction: Int) {
   @set_panel(@panel().replacing(index, resized) catch misfit { return @refuse(misfit) })
 
   // The cursor would fall off the edge of a dot that shrinks.
-  (@x, @y) = (dot.x, dot.y)
+  @cursor.go_to(dot)
 }
 
 pub fn App.resize_all(edit self, direction: Int) {
@@ -149,7 +138,7 @@ pub fn App.resize_all(edit self, direction: Int) {
 
 // Returns none if the dot would be too small.
 fn App.resized(self, dot: Dot, direction: Int) -> Dot? {
-  dot_at(dot.x, dot.y, dot.radius + direction * @steps.resize)
+  dot_at(dot.x, dot.y, dot.radius + direction * @cursor.steps.resize)
 }
 
 fn App.refuse_shrinking(edit self) { @warn("A radius can't be under {hundredths(min_radius)}.") }
@@ -157,7 +146,7 @@ fn App.refuse_shrinking(edit self) { @warn("A radius can't be under {hundredths(
 // The current panel has the same picture, and the rest of the set is as it was. The notice says
 // "Centred" exactly if the picture now is. Otherwise it's a warning, and no dot has moved.
 pub spec fn centres_fairly(before: App, after: App) -> Bool {
-  (was, now, side) = (before.pair(), after.pair(), before.side)
+  (was, now, side) = (before.pair(), after.pair(), before.cursor.side)
   after.set.current == before.set.current
     and after.set.pairs.size == before.set.pairs.size
     and (every i in 0..before.set.pairs.size {
@@ -174,14 +163,14 @@ pub spec fn centres_fairly(before: App, after: App) -> Bool {
 pub fn App.centre_picture(edit self) {
   claim centres_fairly(old self, self) and @locked == old @locked
 
-  @hand = :empty
+  @cursor.put_down()
   if @panel().count() == 0 { return @warn("This panel has no dots.") }
   panel = centred(@panel()) catch misfit { return @refuse(misfit) }
   if panel == @panel() { return @say("Centred already. No dot has changed.") }
 
   if @chosen() is some((index, dot)) {
     moved = panel.dots[index]
-    (@x, @y) = (@x + moved.x - dot.x, @y + moved.y - dot.y)
+    @cursor.move_by(moved.x - dot.x, moved.y - dot.y)
   }
 
   @set_panel(panel)
@@ -191,7 +180,7 @@ pub fn App.centre_picture(edit self) {
 // Goes to the next pair for 1, and the one before for -1.
 pub fn App.turn_page(edit self, direction: Int) {
   @set.turn_page(direction)
-  @hand = :empty
+  @cursor.put_down()
 }
 
 pub fn App.ask_for_numbers(edit self) { (@dialog, @typed_numbers) = (:new_pair, "") }
@@ -204,7 +193,8 @@ pub fn App.add_pair(edit self) {
   pair =
     scattered_pair(left, right, edit @rng) else return @warn("There's no room for so many dots.")
   @set.add_pair(pair)
-  (@hand, @dialog, @notice) = (:empty, none, Notice {})
+  @cursor.put_down()
+  (@dialog, @notice) = (none, Notice {})
 }
 
 pub fn App.delete_pair(edit self) {
@@ -213,13 +203,13 @@ pub fn App.delete_pair(edit self) {
   }
 
   @set.delete_pair()
-  @hand = :empty
+  @cursor.put_down()
   @say("Deleted the pair. Press u to undo.")
 }
 
 pub fn App.undo(edit self) {
   if not @set.undo() { return @warn("There's nothing to undo.") }
-  @hand = :empty
+  @cursor.put_down()
   @say("Undone.")
 }
 
@@ -243,7 +233,7 @@ pub spec fn adjusts_fairly(before: App, after: App) -> Bool {
     and is_fair_adjustment(
       before.set.pairs[before.set.current],
       after.set.pairs[before.set.current],
-      before.side,
+      before.cursor.side,
       before.target,
       before.locked,
     )
@@ -273,8 +263,8 @@ pub fn App.match_target(edit self) {
   claim tells_outcome(@notice, @pair(), @target)
 
   before = copy @pair()
-  @set.replace_pair(adjusted(before, @side, @target, @locked))
-  @hand = :empty
+  @set.replace_pair(adjusted(before, @cursor.side, @target, @locked))
+  @cursor.put_down()
   @notice = outcome(before, @pair(), @target, @locked)
 }
 
@@ -340,7 +330,7 @@ pub fn App.balance_set(edit self) {
   has_changed = pairs != @set.pairs
   if has_changed { @set.replace_all(pairs) }
 
-  @hand = :empty
+  @cursor.put_down()
   @notice = balance_outcome(@set.pairs, has_changed)
 }
 

@@ -35,7 +35,7 @@ test "a new pair that has no room is refused in its box, and leaves no trace" {
 
 test "keys in the dialog don't reach the panels, and Escape closes it" {
   (app, screen) = after([Pair.empty()], "n {up}\t\x1b")
-  expect app.set.pairs == [Pair.empty()] and (app.side, app.y) == (:left, 5000)
+  expect app.set.pairs == [Pair.empty()] and (app.cursor.side, app.cursor.y) == (:left, 5000)
   expect not screen.contains("New pair")
 }
 

@@ -147,10 +147,11 @@ test "a slide that rounds to nothing is called Centred" {
 test "c puts down a dot that's being carried, and the cursor goes with it" {
   start = on_the_left([each((1000, 9000, 300), (5000, 5000, 300))])
   (app, _) = after(start, ".\rc")
-  expect app.set.pairs == on_the_left([(5000, 5000, 300)]) and (app.x, app.y) == (5000, 5000)
+  expect app.set.pairs == on_the_left([(5000, 5000, 300)])
+    and (app.cursor.x, app.cursor.y) == (5000, 5000)
 
   (later, _) = after(start, ".\rc{up}")
-  expect later.set.pairs == app.set.pairs and (later.x, later.y) == (5000, 4750)
+  expect later.set.pairs == app.set.pairs and (later.cursor.x, later.cursor.y) == (5000, 4750)
 }
 
 test "carrying a dot and then centring are undone separately" {
@@ -168,7 +169,7 @@ test "the cursor keeps its place on a dot that slides, and otherwise stays where
   )
 
   (app, _) = after(start, typed + "c")
-  expect (app.x, app.y) == cursor
+  expect (app.cursor.x, app.cursor.y) == cursor
 }
 
 test "on an empty panel, c only warns" {
@@ -181,7 +182,9 @@ test "if a dot would slide off the panel, c warns and moves nothing" {
   start = on_the_left([(500, 2000, 300), (1500, 2000, 300), (9500, 2000, 300)])
   (app, screen) = after(start, ".\rc")
   expect screen.contains("No room: a dot would be off the panel.") and app.notice.is_warning
-  expect app.set.pairs == start and (app.x, app.y) == (500, 2000) and not app.is_carrying()
+  expect app.set.pairs == start
+    and (app.cursor.x, app.cursor.y) == (500, 2000)
+    and not app.cursor.is_carrying()
   expect after(start, "cu").1.contains("There's nothing to undo.")
 }
 

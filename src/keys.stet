@@ -79,7 +79,7 @@ pub fn press(edit app: App, key: Key) -> Bool {
     :right => app.move(1, 0)
     :up => app.move(0, -1)
     :down => app.move(0, 1)
-    :tab => app.switch_side()
+    :tab => app.cursor.switch_side()
     :char('.') => app.jump(1)
     :char(',') => app.jump(-1)
     :char('f') => app.toggle_steps()

@@ -105,7 +105,7 @@ fn panels(app: App, columns: Size, rows: Size) {
 
 fn one_panel(app: App, side: Side, height: Size) {
   panel = app.pair().panel(side)
-  is_active = side == app.side
+  is_active = side == app.cursor.side
   title = "{if is_active { "▶ " } else { "" }}{side.name}: {panel.count().with_noun("dot", "dots")}"
   ui.panel(
     title,
@@ -113,7 +113,7 @@ fn one_panel(app: App, side: Side, height: Size) {
     height: :fixed(height + 2),
     border_style: if is_active { accent } else { muted },
     () => ui.canvas((edit frame) => {
-      picture.draw(edit frame, panel, if is_active { (app.x, app.y) } else { none })
+      picture.draw(edit frame, panel, if is_active { (app.cursor.x, app.cursor.y) } else { none })
     }),
   )
 }
@@ -203,8 +203,10 @@ fn status(app: App) {
     ui.text(app.notice.text, style: if app.notice.is_warning { warning } else { Style {} })
   } else if app.chosen() is some((index, dot)) {
     place = "{hundredths(dot.x)}, {hundredths(dot.y)}, radius {hundredths(dot.radius)}"
-    ui.label("{if app.is_carrying() { "Carrying dot" } else { "Dot" }} {index + 1} at {place}")
+    ui.label(
+      "{if app.cursor.is_carrying() { "Carrying dot" } else { "Dot" }} {index + 1} at {place}"
+    )
   } else {
-    ui.label("Cursor at {hundredths(app.x)}, {hundredths(app.y)}")
+    ui.label("Cursor at {hundredths(app.cursor.x)}, {hundredths(app.cursor.y)}")
   }
 }
