@@ -1,5 +1,3 @@
-// Placing, carrying, resizing and removing dots.
-import ./pair { Pair }
 import ./samples { panel_of, row_of }
 import ./typing { after, down, from_blank, left, right, up }
 

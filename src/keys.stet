@@ -1,11 +1,10 @@
 // What each key does on the main screen.
 import extra/term_ui as ui
 import extra/tui { Key }
-import ./app {
-  App, Notice, adjusts_fairly, balances_fairly, centres_fairly, tells_outcome, tells_verdict,
-}
+import ./app { App, adjusts_fairly, balances_fairly, centres_fairly }
 import ./knob { Draft }
 import ./measure { Measure }
+import ./notice { Notice, tells_outcome, tells_verdict }
 
 pub const help = """
   arrows  move the cursor            tab     go to the other panel

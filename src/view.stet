@@ -1,11 +1,12 @@
 // What the screen shows.
 import extra/term_ui as ui
 import extra/tui { Style }
-import ./app { App, Notice }
+import ./app { App }
 import ./cue { always_finds_larger, can_compare }
 import ./dot { hundredths }
 import ./keys
 import ./measure { Measure, amount_text }
+import ./notice { Notice }
 import ./pair { Pair, Side, is_within_one_percent }
 import ./picture
 import ./report { report }
