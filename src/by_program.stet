@@ -53,7 +53,6 @@ pub fn App.balance_set(edit self) {
   pairs = balanced(@set.pairs, @locked)
   has_changed = pairs != @set.pairs
   if has_changed { @set.replace_all(pairs) }
-
   @cursor.put_down()
   @notice = balance_outcome(@set.pairs, has_changed)
 }
@@ -83,11 +82,7 @@ pub fn App.centre_picture(edit self) {
   panel = centred(@panel()) catch misfit { return @refuse(misfit) }
   if panel == @panel() { return @say("Centred already. No dot has changed.") }
 
-  if @chosen() is some((index, dot)) {
-    moved = panel.dots[index]
-    @cursor.move_by(moved.x - dot.x, moved.y - dot.y)
-  }
-
+  if @chosen() is some((index, dot)) { @cursor.slide_with(dot, panel.dots[index]) }
   @set_panel(panel)
   @say("Centred the picture. Press u to undo.")
 }

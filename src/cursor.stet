@@ -33,6 +33,11 @@ pub fn Cursor.move_by(edit self, dx: Int, dy: Int) {
 
 pub fn Cursor.go_to(edit self, dot: Dot) { (@x, @y) = (dot.x, dot.y) }
 
+// Keeps its place on a dot that has slid.
+pub fn Cursor.slide_with(edit self, from: Dot, to: Dot) {
+  (@x, @y) = (@x + to.x - from.x, @y + to.y - from.y)
+}
+
 pub fn Cursor.is_carrying(self) -> Bool { @hand is not :empty }
 
 pub fn Cursor.has_moved_its_dot(self) -> Bool { @hand is :moving }
