@@ -1,19 +1,19 @@
 import ./reshape { Effort, reshaped }
 import ./panel { Panel }
 import ./samples { row_of }
-import ./verdict { Tilt, tilt }
+import ./verdict { Lean, lean }
 
 // How total area, total outline and dot size lean after each shift.
-fn tilts_after_shifts(pair: Pair) -> List<List<Tilt>> {
+fn leans_after_shifts(pair: Pair) -> List<List<Lean>> {
   shifts(pair, none).map(shift => {
     var effort = Effort.new(1_000_000)
     version = reshaped(pair, Aim { shift }, none, edit effort) else panic("the dots fit")
-    by_size.map(measure => tilt(version, measure))
+    by_size.map(measure => lean(version, measure))
   })
 }
 
 test "the shifts reach all 13 ways in which the sizes can lean, and the extremes come early" {
-  reached = tilts_after_shifts(Pair { left: row_of(3, 300), right: row_of(6, 300) })
+  reached = leans_after_shifts(Pair { left: row_of(3, 300), right: row_of(6, 300) })
   expect reached.size == max_shifts and Set.of(reached).size == 13
   expect reached[1].all(way => way == :strongly_lower)
   expect reached[2].all(way => way == :strongly_higher)
@@ -21,7 +21,7 @@ test "the shifts reach all 13 ways in which the sizes can lean, and the extremes
 
 test "no shift gives up a match that was asked for" {
   pair = Pair { left: row_of(3, 400), right: row_of(6, 200), asked: [:outline] }
-  expect tilts_after_shifts(pair).map(ways => ways[1]) == [:level, :level]
+  expect leans_after_shifts(pair).map(ways => ways[1]) == [:level, :level]
 }
 
 test "there are no aims for equal numbers, or an empty panel" {

@@ -4,7 +4,7 @@ part by_hand, by_program
 
 import random { Rng }
 import ./adjust { adjusted, is_fair_adjustment }
-import ./balance { balanced }
+import ./balance { rebalanced }
 import ./centre { centred, is_centred, is_same_picture }
 import ./cursor { Cursor }
 import ./dot { Dot, dot_at, hundredths, min_radius }

@@ -6,23 +6,24 @@ import ./fair { allows, allows_set, is_fair_gain }
 import ./measure { Measure }
 import ./pair { Pair, Side }
 import ./reshape { Effort, log_value, reshaped }
-import ./verdict { tilt, unbalanced }
+import ./verdict { lean, unbalanced_measures }
 
 // A billion units of work take about a second.
 const max_work = 9_000_000_000
 const first_round = 100_000_000
 
-// Returns the pairs as they are, unless it can balance one more measure.
-pub fn balanced(pairs: [Pair], locked: Measure?) -> List<Pair> {
+// Returns the pairs as they are, unless it can balance one more measure. Others may stay
+// unbalanced.
+pub fn rebalanced(pairs: [Pair], locked: Measure?) -> List<Pair> {
   claim result == pairs or is_fair_gain(pairs, result, locked)
 
-  if unbalanced(pairs).is_empty() { return pairs }
+  if unbalanced_measures(pairs).is_empty() { return pairs }
   proposed = searched(pairs, locked)
   if allows_set(pairs, proposed, locked) { proposed } else { pairs }
 }
 
 fn searched(pairs: [Pair], locked: Measure?) -> List<Pair> {
-  uneven = unbalanced(pairs)
+  uneven = unbalanced_measures(pairs)
   kept = Measure.all.filter(measure => not uneven.has(measure))
   var menus = pairs.map(pair => Menu.of(pair, locked)), effort = Effort.new(max_work)
 
@@ -92,7 +93,7 @@ fn Menu.grow(edit self, allowance: Int, locked: Measure?, edit effort: Effort) {
 
 fn Menu.offer(edit self, take version: Pair, edit effort: Effort) {
   offered = option(@versions[0], version)
-  if @options.find_where(known => known.tilts == offered.tilts) is some(i) {
+  if @options.find_where(known => known.leans == offered.leans) is some(i) {
     if offered.cost < @options[i].cost { (@options[i], @versions[i]) = (offered, version) }
   } else {
     @options.push(offered)
@@ -109,5 +110,5 @@ fn option(original: Pair, version: Pair) -> Option {
     (now - was) * (now - was)
   }))
 
-  Option { tilts: Measure.all.map(measure => tilt(version, measure)), cost }
+  Option { leans: Measure.all.map(measure => lean(version, measure)), cost }
 }

@@ -2,7 +2,7 @@ import random
 import ./adjust { adjusted }
 import ./panel { Panel }
 import ./samples { generated_panel, row_of, scattered_set }
-import ./cue
+import ./flag
 
 fn twelve(seed: Int) -> List<Pair> {
   scattered_set(List.filled(6, (8, 16)) + List.filled(6, (16, 8)), seed)
@@ -10,8 +10,8 @@ fn twelve(seed: Int) -> List<Pair> {
 
 // Balances the set, and goes through the rules of balancing without the program's own check.
 fn checked(pairs: [Pair], locked: Measure? = none) -> List<Pair> {
-  result = balanced(pairs, locked)
-  (was_uneven, is_uneven) = (unbalanced(pairs), unbalanced(result))
+  result = rebalanced(pairs, locked)
+  (was_uneven, is_uneven) = (unbalanced_measures(pairs), unbalanced_measures(result))
   expect result.size == pairs.size and is_uneven.all(measure => was_uneven.has(measure))
   if is_uneven == was_uneven { expect result == pairs }
   for i, before in pairs {
@@ -50,7 +50,7 @@ fn expect_same_picture(before: Panel, after: Panel, locked: Measure?) {
 
 test "twelve new pairs are balanced, and then left alone" {
   result = checked(twelve(each(0..3)))
-  expect unbalanced(result) == [] and balanced(result, none) == result
+  expect unbalanced_measures(result) == [] and rebalanced(result, none) == result
 }
 
 test "under a lock, what's left free is balanced" {
@@ -62,7 +62,7 @@ test "under a lock, what's left free is balanced" {
     (:band, [:band]),
   )
 
-  expect unbalanced(checked(twelve(1), locked)) == expected
+  expect unbalanced_measures(checked(twelve(1), locked)) == expected
 }
 
 test "matches that were asked for are kept, and the earlier measures are preferred" {
@@ -76,23 +76,23 @@ test "matches that were asked for are kept, and the earlier measures are preferr
 
   var pairs = twelve(2)
   for i in 0..count { pairs[i] = adjusted(pairs[i], :left, measure) }
-  expect unbalanced(checked(pairs)) == expected
+  expect unbalanced_measures(checked(pairs)) == expected
 }
 
 test "a match that nobody asked for may go, if its measure stays balanced" {
   pairs = twelve(3).map(pair => Pair { ..adjusted(pair, :left, :area), asked: [] })
-  expect unbalanced(checked(pairs)) == []
+  expect unbalanced_measures(checked(pairs)) == []
 }
 
 test "one pair can only be balanced by matches, and keeps its dot size" {
   result = checked(scattered_set([(8, 16)], each(0..3)))
-  expect unbalanced(result) == [:area, :outline] and cue.flag(result, :area) == :higher
+  expect unbalanced_measures(result) == [:area, :outline] and flag.flag(result, :area) == :higher
 }
 
 test "pairs whose numbers are equal are left out" {
   pairs = scattered_set([(8, 32), (8, 32), (8, 32), (8, 8), (0, 0)], 1)
   result = checked(pairs)
-  expect unbalanced(result) == [] and result[3..] == pairs[3..]
+  expect unbalanced_measures(result) == [] and result[3..] == pairs[3..]
 }
 
 test "nothing changes if nothing can be gained" {
@@ -102,7 +102,7 @@ test "nothing changes if nothing can be gained" {
 
 test "the extremes of the promised range are balanced" {
   (numbers, count) = (each((2, 3), (8, 2), (8, 32), (32, 31)), each(2, 3, 48))
-  expect unbalanced(checked(scattered_set(List.filled(Size(count), numbers), 1))) == []
+  expect unbalanced_measures(checked(scattered_set(List.filled(Size(count), numbers), 1))) == []
 }
 
 test "any set in the promised range is balanced" (seed: Int, is_large: Bool) {
@@ -114,11 +114,11 @@ test "any set in the promised range is balanced" (seed: Int, is_large: Bool) {
     if is_allowed { numbers.push((left, right)) }
   }
 
-  expect unbalanced(checked(scattered_set(numbers, seed))) == []
+  expect unbalanced_measures(checked(scattered_set(numbers, seed))) == []
 }
 
 test "the pairs that are made to lean lower aren't all at one end of the set" {
-  leans = checked(twelve(1)).map(pair => tilt(pair, :area) == :strongly_lower)
+  leans = checked(twelve(1)).map(pair => lean(pair, :area) == :strongly_lower)
   expect leans[..6].has(true) and leans[6..].has(true)
 }
 

@@ -50,7 +50,7 @@ pub fn App.balance_set(edit self) {
   claim balances_fairly(old self, self) and @locked == old @locked
   claim tells_verdict(@notice, @set.pairs)
 
-  pairs = balanced(@set.pairs, @locked)
+  pairs = rebalanced(@set.pairs, @locked)
   has_changed = pairs != @set.pairs
   if has_changed { @set.replace_all(pairs) }
   @cursor.put_down()

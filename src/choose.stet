@@ -1,11 +1,11 @@
 // Chooses one version of each pair, so that the measures that are wanted come out balanced.
 import random { Rng }
 import ./measure { Measure }
-import ./verdict { Tally, Tilt }
+import ./verdict { Tally, Lean }
 
-// All that the choice needs to know of one version of a pair. `tilts` is in the measures' order,
+// All that the choice needs to know of one version of a pair. `leans` is in the measures' order,
 // and `cost` says how much the pair has been changed.
-pub data Option { tilts: List<Tilt>, cost: F64 }
+pub data Option { leans: List<Lean>, cost: F64 }
 
 // Small menus leave the fewest ways, so they're given fresh starts up to this many options in all.
 const options_per_search = 4000
@@ -65,12 +65,12 @@ type Charge { measure: Measure, tally: Tally, weight: F64 }
 fn is_even(charges: [Charge]) -> Bool { charges.all(charge => charge.tally.is_even()) }
 
 fn count(edit charges: [Charge], option: Option, times: Int) {
-  for edit charge in charges { charge.tally.add(option.tilts[Int(charge.measure)], times) }
+  for edit charge in charges { charge.tally.add(option.leans[Int(charge.measure)], times) }
 }
 
 fn Charge.with_option(self, option: Option) -> F64 {
   var tally = @tally
-  tally.add(option.tilts[Int(@measure)], 1)
+  tally.add(option.leans[Int(@measure)], 1)
   @weight * F64(tally.excess())
 }
 

@@ -1,6 +1,6 @@
 // An option that leans these ways in total area and total outline, and is level in the rest.
-fn option(area: Tilt, outline: Tilt, cost: F64) -> Option {
-  Option { tilts: [area, outline, :level, :level, :level], cost }
+fn option(area: Lean, outline: Lean, cost: F64) -> Option {
+  Option { leans: [area, outline, :level, :level, :level], cost }
 }
 
 test "a set that's balanced is left as it is" {
@@ -38,7 +38,7 @@ test "the earlier measure is preferred, unless the later one is to be kept" {
 fn balances(menus: [List<Option>], picks: [Size]) -> Bool {
   Measure.all.all(measure => {
     var tally = Tally {}
-    for i, menu in menus { tally.add(menu[picks[i]].tilts[Int(measure)], 1) }
+    for i, menu in menus { tally.add(menu[picks[i]].leans[Int(measure)], 1) }
     tally.is_even()
   })
 }
@@ -49,10 +49,10 @@ test "it finds a way that has been hidden among random options" {
     var menus = List<List<Option>>()
     for _ in 0..rng.between(1, 6) {
       way = List.filled_by(5, _ => rng.below(5))
-      for tilts in [way, way.map(tilt => 4 - tilt)] {
-        ways = List.filled_by(12, _ => List.filled_by(5, _ => rng.below(5))) + [tilts]
+      for leans in [way, way.map(lean => 4 - lean)] {
+        ways = List.filled_by(12, _ => List.filled_by(5, _ => rng.below(5))) + [leans]
         menus.push(ways.map(each_way => Option {
-          tilts: each_way.map(tilt => Tilt.all[tilt]),
+          leans: each_way.map(lean => Lean.all[lean]),
           cost: rng.float(),
         }))
       }

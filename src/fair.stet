@@ -3,7 +3,7 @@ import ./adjust { is_kept, lock_on }
 import ./dot { Dot }
 import ./measure { Measure }
 import ./pair { Pair, Side, is_within_one_percent }
-import ./verdict { is_balanced, unbalanced }
+import ./verdict { is_balanced, unbalanced_measures }
 
 // Balancing shrinks no dot below this.
 pub const least_radius = 100
@@ -61,7 +61,7 @@ pub fn allows_set(before: [Pair], after: [Pair], locked: Measure?) -> Bool {
     if not allows(pair, after[i], locked) { return false }
   }
 
-  (was_uneven, is_uneven) = (unbalanced(before), unbalanced(after))
+  (was_uneven, is_uneven) = (unbalanced_measures(before), unbalanced_measures(after))
   is_uneven.all(measure => was_uneven.has(measure))
     and was_uneven.any(measure => not is_uneven.has(measure))
 }

@@ -1,7 +1,7 @@
 // The answer to the last key, and the words for what m and b have done.
 import ./measure { Measure }
 import ./pair { Pair, is_within_one_percent }
-import ./verdict { is_balanced, unbalanced }
+import ./verdict { is_balanced, unbalanced_measures }
 
 pub data Notice { text: Text = "", is_warning: Bool = false }
 
@@ -60,7 +60,7 @@ pub spec fn tells_verdict(notice: Notice, pairs: [Pair]) -> Bool {
 pub fn balance_outcome(pairs: [Pair], has_changed: Bool) -> Notice {
   claim tells_verdict(result, pairs)
 
-  missed = unbalanced(pairs)
+  missed = unbalanced_measures(pairs)
   ending = if has_changed { "Press u to undo." } else { "No dot has changed." }
   if missed.is_empty() {
     return Notice { text: "Balanced on all five measures. {ending}" }

@@ -1,8 +1,8 @@
 import ./band
-import ./cue
+import ./flag
 import ./measure { nearest_gaps }
 import ./samples { irregular_panel, panel_of, row_of }
-import ./verdict { tilt }
+import ./verdict { lean }
 
 test "a measure is matched, unmatched, or asked for and not reached" {
   pair = Pair { left: row_of(2, 400), right: row_of(4, 200), asked: [:outline, :band] }
@@ -56,7 +56,7 @@ test "rounding decides no match and no flag by more than 0.02%" (
     (a, b) = (unrounded(pair.left, measure), unrounded(pair.right, measure))
     ratio = max(a, b) / min(a, b)
     expect if pair.status(measure) == :matched { ratio < 1.01021 } else { ratio > 1.00979 }
-    if left.size != right.size and ratio > 1.00021 { expect cue.flag([pair], measure) is not none }
+    if left.size != right.size and ratio > 1.00021 { expect flag.flag([pair], measure) is not none }
   }
 }
 
@@ -85,7 +85,7 @@ test "at every size of dot, exactly 1% is a match, and exactly 10% isn't strong"
     for pair in [Pair { left: few, right: many }, Pair { left: many, right: few }] {
       expect pair.percent_apart(measure) == "{percent}.0%"
       expect (pair.status(measure) == :matched) == (percent == 1)
-      expect tilt(pair, measure) == if percent == 1 { :level } else { :higher }
+      expect lean(pair, measure) == if percent == 1 { :level } else { :higher }
     }
   }
 }
@@ -96,7 +96,7 @@ fn expect_true_percentages(pair: Pair) {
     shown = text.trim_suffix("%").to_float() else panic("{text} isn't a percentage")
     expect (shown <= 1.0) == (pair.status(measure) == :matched)
     if pair.larger_side() is not none {
-      expect (shown > 10.0) == (tilt(pair, measure) is :strongly_higher | :strongly_lower)
+      expect (shown > 10.0) == (lean(pair, measure) is :strongly_higher | :strongly_lower)
     }
 
     (a, b) = if measure is :spacing | :band and pair.values(measure) is some((left, right)) {

@@ -1,5 +1,5 @@
 // The two things that are exported: the dots' coordinates, and a report on the whole set.
-import ./cue { Lean, always_finds_larger }
+import ./flag { Direction, always_finds_larger }
 import ./dot { Dot, hundredths, in_units }
 import ./measure { Measure, amount_text }
 import ./pair { Pair, Side, is_within_one_percent }
@@ -55,8 +55,8 @@ fn panel_coordinates(pair_index: Size, side: Side, dots: [Dot]) -> Text {
   text
 }
 
-spec fn is_flag_line(line: [u8], measure: Measure, lean: Lean) -> Bool {
-  line.starts_with("FLAG {measure.label}: {lean.name} with more dots")
+spec fn is_flag_line(line: [u8], measure: Measure, direction: Direction) -> Bool {
+  line.starts_with("FLAG {measure.label}: {direction.name} with more dots")
 }
 
 spec fn is_miss_line(line: [u8], index: Int, measure: Measure) -> Bool {
@@ -71,8 +71,8 @@ spec fn is_verdict_line(line: [u8], pairs: [Pair], measure: Measure) -> Bool {
   }
 }
 
-spec fn gives_away(pairs: [Pair], measure: Measure, lean: Lean) -> Bool {
-  lean is not :equal and always_finds_larger(pairs, measure, lean)
+spec fn gives_away(pairs: [Pair], measure: Measure, direction: Direction) -> Bool {
+  direction is not :equal and always_finds_larger(pairs, measure, direction)
 }
 
 spec fn is_missed(pair: Pair, measure: Measure) -> Bool {
@@ -81,9 +81,9 @@ spec fn is_missed(pair: Pair, measure: Measure) -> Bool {
 
 spec fn has_every_flag(lines: [[u8]], pairs: [Pair]) -> Bool {
   every measure: Measure {
-    every lean: Lean {
-      if gives_away(pairs, measure, lean) {
-        any line in lines { is_flag_line(line, measure, lean) }
+    every direction: Direction {
+      if gives_away(pairs, measure, direction) {
+        any line in lines { is_flag_line(line, measure, direction) }
       }
     }
   }
@@ -113,8 +113,8 @@ spec fn gives_verdict(line: [u8]) -> Bool {
 spec fn is_truthful(line: [u8], pairs: [Pair]) -> Bool {
   (if line.starts_with("FLAG") {
     any measure: Measure {
-      any lean: Lean {
-        gives_away(pairs, measure, lean) and is_flag_line(line, measure, lean)
+      any direction: Direction {
+        gives_away(pairs, measure, direction) and is_flag_line(line, measure, direction)
       }
     }
   })
@@ -220,7 +220,8 @@ proof fn verdicts_carry_over(judged: [[u8]], lines: [[u8]], pairs: [Pair]) {
 fn figures(pairs: [Pair]) -> List<Text> {
   claim every line in result { not line.has('\n') and is_neutral(unindented(line)) }
 
-  var lines = section("The panel with more dots, against the one with fewer", tallies(pairs))
+  var lines =
+    section("The panel with more dots, against the one with fewer", direction_table(pairs))
   for index, pair in pairs {
     // Without this, the proof needs a long search.
     invariant every line in lines { not line.has('\n') and is_neutral(unindented(line)) }
@@ -261,19 +262,19 @@ fn flags(pairs: [Pair]) -> List<Text> {
 }
 
 fn flag_line(pairs: [Pair], measure: Measure) -> Text? {
-  claim every lean: Lean {
-    if gives_away(pairs, measure, lean) {
-      result is some(line) and is_flag_line(line, measure, lean)
+  claim every direction: Direction {
+    if gives_away(pairs, measure, direction) {
+      result is some(line) and is_flag_line(line, measure, direction)
     }
   }
 
   claim if result is some(line) { not line.has('\n') and is_truthful(line, pairs) }
 
-  lean = try cue.flag(pairs, measure)
-  compared = pairs.filter(pair => cue.lean(pair, measure) is not none)
+  direction = try flag.flag(pairs, measure)
+  compared = pairs.filter(pair => flag.direction(pair, measure) is not none)
   matched = compared.count(pair => pair.status(measure) == :matched)
   caveat = if matched > 0 { " ({matched} within 1%)" } else { "" }
-  "FLAG {measure.label}: {lean.name} with more dots in {compared.size} of {compared.size}{caveat}"
+  "FLAG {measure.label}: {direction.name} with more dots in {compared.size} of {compared.size}{caveat}"
 }
 
 fn misses(pairs: [Pair]) -> List<Text> {
@@ -322,13 +323,13 @@ fn verdict_line(pairs: [Pair], measure: Measure) -> Text {
   "{word} {measure.label}: {higher}, {lower}"
 }
 
-fn tallies(pairs: [Pair]) -> List<Text> {
+fn direction_table(pairs: [Pair]) -> List<Text> {
   claim every line in result { is_neutral(line) }
 
   var lines: List<Text> = [row("", ["higher", "lower", "equal", "can't say"])]
-  leans: List<Lean?> = [:higher, :lower, :equal, none]
+  directions: List<Direction?> = [:higher, :lower, :equal, none]
   for measure in Measure.all {
-    counts = leans.map(lean => "{pairs.count(pair => cue.lean(pair, measure) == lean)}")
+    counts = directions.map(way => "{pairs.count(pair => flag.direction(pair, measure) == way)}")
     lines.push(row(measure.label, counts))
   }
 

@@ -183,7 +183,7 @@ test "a set with nothing to compare isn't given a clean bill" {
     .contains("Nothing could be checked")
 }
 
-test "a measure that leans lower is flagged, until even the last of many pairs clears it" {
+test "a measure that's always lower is flagged, until even the last of many pairs clears it" {
   pairs = List.filled(11, Pair { left: row_of(2, 400), right: row_of(4, 100) })
   expect lines_starting(pairs, "FLAG").has("FLAG total area: lower with more dots in 11 of 11")
 
@@ -252,7 +252,7 @@ test "a verdict counts the leans each way, and the strong ones" {
   expect single_spaced(report(one_against_two(sums))).has(line)
 }
 
-test "the flags and the tallies agree with a plain count" (rows: Rows) {
+test "the flags and the table of directions agree with a plain count" (rows: Rows) {
   expect_flags_as_counted(set_from_rows(rows, []))
 }
 

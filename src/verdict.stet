@@ -1,13 +1,13 @@
 // Says whether a measure leans each way about as often, and as strongly, across a whole set.
-import ./cue { Lean, finds_larger }
+import ./flag { Direction, finds_larger }
 import ./measure { Measure, are_far_apart, is_match }
 import ./pair { Pair, is_within, is_within_one_percent }
 
-pub spec fn leans(pair: Pair, measure: Measure, way: Lean) -> Bool {
+pub spec fn leans(pair: Pair, measure: Measure, way: Direction) -> Bool {
   finds_larger(pair, measure, way) and not is_within_one_percent(pair, measure)
 }
 
-pub spec fn leans_strongly(pair: Pair, measure: Measure, way: Lean) -> Bool {
+pub spec fn leans_strongly(pair: Pair, measure: Measure, way: Direction) -> Bool {
   finds_larger(pair, measure, way) and not is_within(pair, measure, 10)
 }
 
@@ -27,9 +27,9 @@ pub spec fn is_balanced(pairs: [Pair], measure: Measure) -> Bool {
 }
 
 // How one pair counts toward the verdict. Unlike for a flag, a match counts for neither way.
-pub type Tilt = strongly_lower | lower | level | higher | strongly_higher
+pub type Lean = strongly_lower | lower | level | higher | strongly_higher
 
-pub fn tilt(pair: Pair, measure: Measure) -> Tilt {
+pub fn lean(pair: Pair, measure: Measure) -> Lean {
   claim (result is :higher | :strongly_higher) == leans(pair, measure, :higher)
   claim (result is :lower | :strongly_lower) == leans(pair, measure, :lower)
   claim (result is :strongly_higher) == leans_strongly(pair, measure, :higher)
@@ -38,7 +38,7 @@ pub fn tilt(pair: Pair, measure: Measure) -> Tilt {
   (left, right) = pair.exact_values(measure) else return :level
   if is_match(left, right) { return :level }
   is_strong = are_far_apart(left, right)
-  match cue.lean(pair, measure) {
+  match flag.direction(pair, measure) {
     some(:higher) => if is_strong { :strongly_higher } else { :higher }
     some(:lower) => if is_strong { :strongly_lower } else { :lower }
     some(:equal) | none => :level
@@ -61,12 +61,12 @@ pub fn tally(pairs: [Pair], measure: Measure) -> Tally {
   claim result.is_even() == is_balanced(pairs, measure)
 
   var counts = Tally {}
-  for pair in pairs { counts.add(tilt(pair, measure), 1) }
+  for pair in pairs { counts.add(lean(pair, measure), 1) }
   counts
 }
 
 // Counts a pair for 1, and takes it back for -1.
-pub fn Tally.add(edit self, way: Tilt, count: Int) {
+pub fn Tally.add(edit self, way: Lean, count: Int) {
   if way is :higher | :strongly_higher { @higher += count }
   if way is :lower | :strongly_lower { @lower += count }
   if way is :strongly_higher { @strongly_higher += count }
@@ -85,7 +85,7 @@ fn surplus(a: Size, b: Size) -> Int {
 }
 
 // The measures that aren't balanced, in their numbered order.
-pub fn unbalanced(pairs: [Pair]) -> List<Measure> {
+pub fn unbalanced_measures(pairs: [Pair]) -> List<Measure> {
   claim every measure: Measure { result.has(measure) == not is_balanced(pairs, measure) }
 
   Measure.all.filter(measure => not tally(pairs, measure).is_even())

@@ -3,28 +3,28 @@ import ./samples { one_against_two, row_of }
 
 test "a lean starts above 1%, and is strong above 10%, on either side" {
   (sum, expected) = each(
-    (1101, Tilt.strongly_higher),
-    (1100, Tilt.higher),
-    (1011, Tilt.higher),
-    (1010, Tilt.level),
-    (991, Tilt.level),
-    (990, Tilt.lower),
-    (910, Tilt.lower),
-    (909, Tilt.strongly_lower),
+    (1101, Lean.strongly_higher),
+    (1100, Lean.higher),
+    (1011, Lean.higher),
+    (1010, Lean.level),
+    (991, Lean.level),
+    (990, Lean.lower),
+    (910, Lean.lower),
+    (909, Lean.strongly_lower),
   )
 
   pair = one_against_two([sum])[0]
-  expect tilt(each(pair, Pair { left: pair.right, right: pair.left }), :outline) == expected
+  expect lean(each(pair, Pair { left: pair.right, right: pair.left }), :outline) == expected
 }
 
 test "a pair doesn't lean if its numbers are equal, or a panel lacks the measure" {
-  expect tilt(Pair { left: row_of(3, 400), right: row_of(3, 100) }, each(Measure.all)) == :level
-  expect tilt(Pair { left: row_of(1, 400), right: row_of(3, 100) }, :spacing) == :level
+  expect lean(Pair { left: row_of(3, 400), right: row_of(3, 100) }, each(Measure.all)) == :level
+  expect lean(Pair { left: row_of(1, 400), right: row_of(3, 100) }, :spacing) == :level
 }
 
 test "an empty panel has no dot size, but its totals are zero" {
   pair = Pair { left: Panel.empty(), right: row_of(3, 100) }
-  expect tilt(pair, :size) == :level and tilt(pair, :area) == :strongly_higher
+  expect lean(pair, :size) == :level and lean(pair, :area) == :strongly_higher
 }
 
 fn is_outline_balanced(sums: [Int]) -> Bool { tally(one_against_two(sums), :outline).is_even() }

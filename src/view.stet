@@ -2,7 +2,7 @@
 import extra/term_ui as ui
 import extra/tui { Style }
 import ./app { App }
-import ./cue { always_finds_larger, can_compare }
+import ./flag { always_finds_larger, can_compare }
 import ./dot { hundredths }
 import ./keys
 import ./measure { Measure, amount_text }
@@ -153,7 +153,7 @@ fn status_cell(pair: Pair, measure: Measure) -> (Text, Style) {
   }
 }
 
-// A measure that's matched in every pair can still lean one way, which is a milder fault.
+// A measure that's matched in every pair can still be flagged, which is a milder fault.
 fn set_cell(pairs: [Pair], measure: Measure) -> (Text, Style) {
   claim result.0.starts_with("FLAG")
     == (always_finds_larger(pairs, measure, :higher) or always_finds_larger(pairs, measure, :lower))
@@ -174,9 +174,10 @@ fn set_cell(pairs: [Pair], measure: Measure) -> (Text, Style) {
     }
   }
 
-  lean = cue.flag(pairs, measure) else return verdict_cell(pairs, measure)
-  is_slight = pairs.all(pair => cue.lean(pair, measure) is none or pair.status(measure) == :matched)
-  if is_slight { ("FLAG: slight", caution) } else { ("FLAG: {lean.name}", warning) }
+  direction = flag.flag(pairs, measure) else return verdict_cell(pairs, measure)
+  is_slight =
+    pairs.all(pair => flag.direction(pair, measure) is none or pair.status(measure) == :matched)
+  if is_slight { ("FLAG: slight", caution) } else { ("FLAG: {direction.name}", warning) }
 }
 
 fn verdict_cell(pairs: [Pair], measure: Measure) -> (Text, Style) {

@@ -57,9 +57,9 @@ test "what's on the disk as b starts is the set before it, and the result follow
   Stdin.after(1s, "n16 8\rb")
   while_it_runs(() => {
     _ = tasks.sleep(1001ms)
-    expect saved_counts() == [(8, 16), (16, 8)] and verdict.unbalanced(saved_set()) != []
+    expect saved_counts() == [(8, 16), (16, 8)] and verdict.unbalanced_measures(saved_set()) != []
     _ = tasks.sleep(1s)
-    expect verdict.unbalanced(saved_set()) == []
+    expect verdict.unbalanced_measures(saved_set()) == []
   })
 }
 
@@ -68,7 +68,7 @@ test "a balanced set is on the disk before the next search starts" {
   Stdin.after(1s, "n16 8\rbm")
   while_it_runs(() => {
     _ = tasks.sleep(1001ms)
-    expect verdict.unbalanced(saved_set()) == []
+    expect verdict.unbalanced_measures(saved_set()) == []
   })
 }
 

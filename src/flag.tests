@@ -18,7 +18,7 @@ test "one pair that goes the other way, or ties, clears a measure" {
   expect flag([rows((2, 300), (4, 300)), other], :area) is none
 }
 
-test "a pair that's matched but still leans the same way doesn't clear it" {
+test "a pair that's matched but still goes the same way doesn't clear it" {
   nearly = rows((2, 400), (4, 201))
   expect nearly.status(:outline) == :matched
   expect flag([rows((2, 300), (4, 300)), nearly], :outline) == :higher
