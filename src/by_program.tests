@@ -1,6 +1,7 @@
 // What m, b and c do when they're typed, in that order.
+import ./coordinates { coordinates }
 import ./pair { Side }
-import ./report { coordinates, lines_starting, report }
+import ./report { lines_starting, report }
 import ./samples { panel_of, row_of, small_pair }
 import ./typing { after, from_blank, left, prose, right, table_words, up }
 

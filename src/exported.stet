@@ -1,6 +1,7 @@
 // Whether the export that's in the folder is still the one for the set.
+import ./coordinates { coordinates }
 import ./pair { Pair }
-import ./report { coordinates, report }
+import ./report { report }
 
 pub type Contents = missing | unreadable | bytes(List<u8>)
 

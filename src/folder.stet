@@ -1,8 +1,9 @@
 // The files in a set's folder.
 import io
+import ./coordinates { coordinates }
 import ./exported { Contents, Export, Files }
 import ./pair { Pair }
-import ./report { coordinates, report }
+import ./report { report }
 import ./saved
 
 fn set_path(folder: Path) -> Path { "{folder}/set.json" }

@@ -1,161 +1,12 @@
-// The two things that are exported: the dots' coordinates, and a report on the whole set.
-import ./flag { Direction, always_finds_larger }
-import ./dot { Dot, hundredths, in_units }
+// The text of the report on the whole set, which is shown by r and exported as report.txt.
+import ./flag { Direction }
 import ./measure { Measure, amount_text }
-import ./pair { Pair, Side, is_within_one_percent }
-import ./verdict { is_balanced }
-
-spec fn dot_row(pair_index: Int, side: Side, index: Int, dot: Dot) -> [u8] {
-  "{pair_index + 1},{side.name},{index + 1},"
-    + in_units(dot.x)
-    + ","
-    + in_units(dot.y)
-    + ","
-    + in_units(dot.radius)
-    + "\n"
+import ./pair { Pair }
+import ./report_spec {
+  gives_away, has_every_flag, has_every_miss, has_every_verdict, is_flag_line, is_miss_line,
+  is_neutral, is_status_row, is_truthful, is_verdict_line, lines_in, unindented,
 }
-
-spec fn panel_rows(pair_index: Int, side: Side, dots: [Dot]) -> [u8] {
-  last = dots.last() else return []
-  index = dots.size - 1
-  panel_rows(pair_index, side, dots[..index]) + dot_row(pair_index, side, index, last)
-}
-
-spec fn set_rows(pairs: [Pair]) -> [u8] {
-  last = pairs.last() else return []
-  index = pairs.size - 1
-  set_rows(pairs[..index])
-    + panel_rows(index, :left, last.left.dots)
-    + panel_rows(index, :right, last.right.dots)
-}
-
-// A row for each dot, in units from the panel's top left corner.
-pub fn coordinates(pairs: [Pair]) -> Text {
-  claim result == "pair,side,dot,x,y,radius\n" + set_rows(pairs)
-
-  // No cell needs quotes, since each is a number or the name of a side.
-  var text = "pair,side,dot,x,y,radius\n"
-  for index, pair in pairs {
-    text += panel_coordinates(index, :left, pair.left.dots)
-    text += panel_coordinates(index, :right, pair.right.dots)
-  }
-
-  text
-}
-
-fn panel_coordinates(pair_index: Size, side: Side, dots: [Dot]) -> Text {
-  claim result == panel_rows(pair_index, side, dots)
-
-  var text = ""
-  for index, dot in dots {
-    (x, y, radius) = (hundredths(dot.x), hundredths(dot.y), hundredths(dot.radius))
-    text += "{pair_index + 1},{side.name},{index + 1},{x},{y},{radius}\n"
-  }
-
-  text
-}
-
-spec fn is_flag_line(line: [u8], measure: Measure, direction: Direction) -> Bool {
-  line.starts_with("FLAG {measure.label}: {direction.name} with more dots")
-}
-
-spec fn is_miss_line(line: [u8], index: Int, measure: Measure) -> Bool {
-  line.starts_with("NOT REACHED in pair {index + 1}: {measure.label}, ")
-}
-
-spec fn is_verdict_line(line: [u8], pairs: [Pair], measure: Measure) -> Bool {
-  if is_balanced(pairs, measure) {
-    line.starts_with("balanced {measure.label}: ")
-  } else {
-    line.starts_with("UNBALANCED {measure.label}: ")
-  }
-}
-
-spec fn gives_away(pairs: [Pair], measure: Measure, direction: Direction) -> Bool {
-  direction is not :equal and always_finds_larger(pairs, measure, direction)
-}
-
-spec fn is_missed(pair: Pair, measure: Measure) -> Bool {
-  pair.asked.has(measure) and not is_within_one_percent(pair, measure)
-}
-
-spec fn has_every_flag(lines: [[u8]], pairs: [Pair]) -> Bool {
-  every measure: Measure {
-    every direction: Direction {
-      if gives_away(pairs, measure, direction) {
-        any line in lines { is_flag_line(line, measure, direction) }
-      }
-    }
-  }
-}
-
-spec fn has_every_miss(lines: [[u8]], pairs: [Pair]) -> Bool {
-  every index, pair in pairs {
-    every measure: Measure {
-      if is_missed(pair, measure) {
-        any line in lines { is_miss_line(line, index, measure) }
-      }
-    }
-  }
-}
-
-spec fn has_every_verdict(lines: [[u8]], pairs: [Pair]) -> Bool {
-  every measure: Measure {
-    any line in lines { is_verdict_line(line, pairs, measure) }
-  }
-}
-
-spec fn gives_verdict(line: [u8]) -> Bool {
-  line.starts_with("balanced") or line.starts_with("UNBALANCED")
-}
-
-// The line raises no false alarm, and gives no false verdict.
-spec fn is_truthful(line: [u8], pairs: [Pair]) -> Bool {
-  (if line.starts_with("FLAG") {
-    any measure: Measure {
-      any direction: Direction {
-        gives_away(pairs, measure, direction) and is_flag_line(line, measure, direction)
-      }
-    }
-  })
-    and (if gives_verdict(line) {
-      any measure: Measure { is_verdict_line(line, pairs, measure) }
-    })
-    and if line.starts_with("NOT REACHED") {
-      any index in 0..pairs.size {
-        any measure: Measure {
-          is_missed(pairs[index], measure) and is_miss_line(line, index, measure)
-        }
-      }
-    }
-}
-
-// One line, which raises no alarm and gives no verdict.
-spec fn is_neutral(line: [u8]) -> Bool {
-  not line.has('\n')
-    and not line.starts_with("FLAG")
-    and not line.starts_with("NOT REACHED")
-    and not gives_verdict(line)
-}
-
-// The row of a pair's table for this measure, which only says "matched" of a match.
-spec fn is_status_row(line: [u8], pair: Pair, measure: Measure) -> Bool {
-  line.starts_with(measure.label)
-    and if is_within_one_percent(pair, measure) {
-      line.ends_with("  matched")
-    } else if pair.asked.has(measure) {
-      line.ends_with("  NOT REACHED")
-    } else {
-      line.ends_with("  not matched")
-    }
-}
-
-spec fn unindented(line: [u8]) -> [u8] {
-  if line.starts_with("  ") { line[2..] } else { line }
-}
-
-// The lines of a text, without their indents.
-spec fn lines_in(text: [u8]) -> [[u8]] { text.parts('\n').map(line => unindented(line)) }
+import ./verdict
 
 pub fn report(pairs: [Pair]) -> Text {
   // The text has a line for each flag, miss and verdict in the whole set, and for no others.

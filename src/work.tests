@@ -3,9 +3,10 @@ import sockets { FakeSignals }
 import system { FakeDisk, FakeEnv, FakeLog, FakeStdin, FakeStdout }
 import tasks
 import unix { FakeTerminal }
+import ./coordinates { coordinates }
 import ./main { run_main }
 import ./pair { Pair }
-import ./report { coordinates, report }
+import ./report { report }
 import ./running { saved_counts, saved_set, start_with, while_it_runs }
 import ./samples { row_of, small_pair }
 import ./verdict
