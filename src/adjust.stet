@@ -1,9 +1,10 @@
 // Adjusts one panel of a pair toward the other, and says what that may and may not change.
 import ./lock { Lock }
-import ./measure { Measure, are_within_one_percent }
+import ./measure { Measure }
 import ./pair { Pair, Side, is_within_one_percent }
 import ./panel { Panel }
 import ./search { Goal, closest }
+import ./value { are_within_one_percent }
 
 spec fn is_no_further_apart(before: Pair, after: Pair, measure: Measure) -> Bool {
   if before.left.value(measure) is some(a) and before.right.value(measure) is some(b) {

@@ -1,5 +1,5 @@
-import ./reshape { Effort, reshaped }
 import ./panel { Panel }
+import ./reshape { Effort, reshaped }
 import ./samples { row_of }
 import ./verdict { Lean, lean }
 

@@ -1,8 +1,8 @@
 import random
 import ./adjust { adjusted }
+import ./flag
 import ./panel { Panel }
 import ./samples { generated_panel, row_of, scattered_set }
-import ./flag
 
 fn twelve(seed: Int) -> List<Pair> {
   scattered_set(List.filled(6, (8, 16)) + List.filled(6, (16, 8)), seed)

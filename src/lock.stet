@@ -1,7 +1,8 @@
 // Keeps one measure of a panel where it is while another is adjusted.
 import ./knob { Draft, Knob, knobs_for }
-import ./measure { Amount, Exact, Measure, is_match }
+import ./measure { Measure }
 import ./panel { Panel }
+import ./value { Amount, Exact, is_match }
 
 // `value` is the measure before the adjustment. `partner` is the other panel's, if the two matched.
 pub data Lock { measure: Measure, value: Amount, partner: Exact? }

@@ -1,7 +1,8 @@
-// The measures that could give the larger number away, and when two values count as a match.
+// The measures that could give the larger number away, and how each is read from the dots.
 import math { pi, tau }
 import ./band
-import ./dot { Dot, hundredths, is_same_shape }
+import ./dot { Dot, is_same_shape }
+import ./value { Amount, DotCount, Exact, per_hundredth }
 
 pub table Measure | label: Str      | meaning: Str {
   area            | "total area"    | "the areas of all the dots, added up"
@@ -10,18 +11,6 @@ pub table Measure | label: Str      | meaning: Str {
   band            | "band area"     | "the area inside a band stretched around the dots' edges"
   size            | "dot size"      | "the average area of one dot"
 }
-
-// Whole ten-thousandths of a unit, or of a square unit. That's finer than what's shown, since a
-// hundredth is over 1% of the smallest dot's area. A panel packed with the smallest dots has an
-// outline of about 160 million.
-pub type Amount = Int where 0 <= it <= 1_000_000_000
-
-// A panel has room for about 5,000 of the smallest dots.
-pub type DotCount = Int where 0 <= it <= 10_000
-
-// A value as it's used in a ratio, which is `total` / `count`. The measures that go by the radii
-// leave out their constant factor, such as π, and so need no rounding. The others use their Amount.
-pub data Exact { total: Amount, count: DotCount = 1 }
 
 // Spacing needs two dots, and size needs one.
 pub type Readings {
@@ -34,9 +23,6 @@ pub type Readings {
   radii: Amount,
   squared_radii: Amount,
 }
-
-// The dots' own lengths are in hundredths, so their squares are in ten-thousandths already.
-const per_hundredth = 100
 
 // Whether `amount` is π × `top` / `bottom`, to within 0.51: a half for rounding, and a little for
 // the floats. It's in whole numbers, with its own digits of π, to share nothing with the code.
@@ -214,51 +200,4 @@ fn rounded(value: F64) -> Amount {
 
   Amount.of(value.round().to_int() else panic("a measure is finite"))
     else panic("no panel has room for more")
-}
-
-// To the nearest hundredth.
-pub fn amount_text(amount: Amount?) -> Text {
-  if amount is some(known) { hundredths((known + per_hundredth / 2) / per_hundredth) } else { "-" }
-}
-
-// Two whole numbers that are in the same ratio as the two values.
-fn ratio(a: Exact, b: Exact) -> (Int, Int) { (a.total * b.count, b.total * a.count) }
-
-pub spec fn are_within_one_percent(a: Exact, b: Exact) -> Bool {
-  (x, y) = (a.total * b.count, b.total * a.count)
-  100 * x <= 101 * y and 100 * y <= 101 * x
-}
-
-// Two values match if neither is more than 1% above the other.
-pub fn is_match(a: Exact, b: Exact) -> Bool {
-  claim result == are_within_one_percent(a, b)
-
-  (x, y) = ratio(a, b)
-  (x - y).abs() * 100 <= min(x, y)
-}
-
-// Whether one value is more than 10% above the other, which makes a lean strong.
-pub fn are_far_apart(a: Exact, b: Exact) -> Bool {
-  (x, y) = ratio(a, b)
-  (x - y).abs() * 10 > min(x, y)
-}
-
-// Says how far the higher value is above the lower, as in "2.5%". That's to the nearest tenth, but
-// never rounded down to 1.0% or 10.0%. It's none if only the lower value is zero.
-pub fn percent_apart(a: Exact, b: Exact) -> Text? {
-  (x, y) = ratio(a, b)
-  if x == y { return "0.0%" }
-  if min(x, y) == 0 { return none }
-  tenths = tenths_above(min(x, y), max(x, y))
-  "{tenths / 10}.{tenths % 10}%"
-}
-
-fn tenths_above(low: Int, high: Int) -> Size {
-  require 0 < low <= high
-  claim (result <= 10) == (100 * high <= 101 * low)
-  claim (result <= 100) == (100 * high <= 110 * low)
-
-  excess = (high - low) * 1000
-  nearest = (excess + low / 2) / low
-  if nearest is 10 | 100 and excess > nearest * low { nearest + 1 } else { nearest }
 }

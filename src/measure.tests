@@ -56,27 +56,3 @@ test "where a picture sits makes no difference, even to a band area that's near 
 
   expect values(dots) == values(dots.map(((x, y, radius)) => (x + slide, y + slide, radius)))
 }
-
-test "a value is shown to the nearest hundredth" {
-  expect amount_text(7949) == "0.79" and amount_text(7950) == "0.80" and amount_text(none) == "-"
-}
-
-fn matches(a: Amount, b: Amount) -> Bool { is_match(Exact { total: a }, Exact { total: b }) }
-
-fn apart(a: Amount, b: Amount) -> Text? { percent_apart(Exact { total: a }, Exact { total: b }) }
-
-test "a match is within 1% of the lower value" {
-  expect matches(10_000, 10_100) and matches(10_100, 10_000) and matches(0, 0)
-  expect not matches(10_000, 10_101) and not matches(10_101, 10_000) and not matches(0, 1)
-}
-
-test "a near miss isn't shown as 1.0%" {
-  expect apart(10_000, 10_100) == "1.0%" and apart(10_101, 10_000) == "1.1%"
-  expect apart(50, 100) == "100.0%" and apart(0, 0) == "0.0%"
-  expect apart(0, 5) is none
-}
-
-test "a percentage is to the nearest tenth, unless that would hide a strong lean" {
-  expect apart(10_000, 10_504) == "5.0%" and apart(10_000, 10_506) == "5.1%"
-  expect apart(10_000, 11_000) == "10.0%" and apart(10_000, 11_001) == "10.1%"
-}

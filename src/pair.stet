@@ -1,6 +1,8 @@
 // Two panels that are shown together, and how they compare.
-import ./measure { Amount, Exact, Measure, is_match, percent_apart }
+import ./measure { Measure }
+import ./numerals { percent_apart }
 import ./panel { Panel }
+import ./value { Amount, Exact, is_match }
 
 pub type Side = left | right
 

@@ -1,9 +1,8 @@
 // One picture of dots. Every Panel comes from `Panel.of`, so its rule covers dots that were placed
 // by hand, adjusted or read from a file.
 import ./dot { Dot, is_same_shape, panel_size }
-import ./measure {
-  Amount, Exact, Measure, Readings, has_sums_of, is_reading, same_shape_reads_alike,
-}
+import ./measure { Measure, Readings, has_sums_of, is_reading, same_shape_reads_alike }
+import ./value { Amount, Exact }
 
 // A Panel never changes, so its readings are taken once.
 pub type Panel { pub readonly dots: List<Dot>, readings: Readings }

@@ -1,6 +1,7 @@
 // The text of the report on the whole set, which is shown by r and exported as report.txt.
 import ./flag { Direction }
-import ./measure { Measure, amount_text }
+import ./measure { Measure }
+import ./numerals { amount_text }
 import ./pair { Pair }
 import ./report_spec {
   gives_away, has_every_flag, has_every_miss, has_every_verdict, is_flag_line, is_miss_line,

@@ -1,8 +1,9 @@
 // Searches for a layout of one panel that brings a measure to a goal.
 import ./knob { Draft, Knob, knobs_for }
 import ./lock { Lock }
-import ./measure { Amount, Exact, Measure, is_match }
+import ./measure { Measure }
 import ./panel { Panel }
+import ./value { Amount, Exact, is_match }
 
 const first_step = 0.25
 const last_step = 0.00002

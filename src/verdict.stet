@@ -1,7 +1,8 @@
 // Says whether a measure leans each way about as often, and as strongly, across a whole set.
 import ./flag { Direction, finds_larger }
-import ./measure { Measure, are_far_apart, is_match }
+import ./measure { Measure }
 import ./pair { Pair, is_within, is_within_one_percent }
+import ./value { are_far_apart, is_match }
 
 pub spec fn leans(pair: Pair, measure: Measure, way: Direction) -> Bool {
   finds_larger(pair, measure, way) and not is_within_one_percent(pair, measure)

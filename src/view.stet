@@ -2,11 +2,12 @@
 import extra/term_ui as ui
 import extra/tui { Style }
 import ./app { App }
-import ./flag { always_finds_larger, can_compare }
 import ./dot { hundredths }
+import ./flag { always_finds_larger, can_compare }
 import ./keys
-import ./measure { Measure, amount_text }
+import ./measure { Measure }
 import ./notice { Notice }
+import ./numerals { amount_text }
 import ./pair { Pair, Side, is_within_one_percent }
 import ./picture
 import ./report { report }

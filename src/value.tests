@@ -1,0 +1,6 @@
+fn matches(a: Amount, b: Amount) -> Bool { is_match(Exact { total: a }, Exact { total: b }) }
+
+test "a match is within 1% of the lower value" {
+  expect matches(10_000, 10_100) and matches(10_100, 10_000) and matches(0, 0)
+  expect not matches(10_000, 10_101) and not matches(10_101, 10_000) and not matches(0, 1)
+}
