@@ -7,9 +7,10 @@ import ./search { Goal, closest }
 import ./value { are_within_one_percent }
 
 spec fn is_no_further_apart(before: Pair, after: Pair, measure: Measure) -> Bool {
-  if before.left.value(measure) is some(a) and before.right.value(measure) is some(b) {
-    after.left.value(measure) is some(c)
-      and after.right.value(measure) is some(d)
+  if before.left.value(measure)?.rounded is some(a)
+      and before.right.value(measure)?.rounded is some(b) {
+    after.left.value(measure)?.rounded is some(c)
+      and after.right.value(measure)?.rounded is some(d)
       and (c - d).abs() <= (a - b).abs()
   }
 }
@@ -20,8 +21,8 @@ spec fn has_some(panel: Panel, measure: Measure) -> Bool {
 
 // The measure has moved by no more than 0.1%.
 pub spec fn is_kept(before: Panel, after: Panel, measure: Measure) -> Bool {
-  if before.value(measure) is some(was) {
-    after.value(measure) is some(now) and 999 * was <= 1000 * now <= 1001 * was
+  if before.value(measure)?.rounded is some(was) {
+    after.value(measure)?.rounded is some(now) and 999 * was <= 1000 * now <= 1001 * was
   }
 }
 
@@ -65,9 +66,9 @@ pub fn adjusted(pair: Pair, side: Side, measure: Measure, locked: Measure? = non
 
   // An empty panel's totals are zero, which no dots could ever reach.
   if other.count() == 0 { return asking }
-  (some(value), some(exact)) = (other.value(measure), other.exact(measure)) else return asking
+  value = other.value(measure) else return asking
   lock = if locked is some(kept) and kept != measure { lock_on(pair, side, kept) } else { none }
-  after = asking.with_panel(side, closest(pair.panel(side), Goal { measure, value, exact }, lock))
+  after = asking.with_panel(side, closest(pair.panel(side), Goal { measure, value }, lock))
   prove every kept: Measure {
     if locked == kept and is_within_one_percent(pair, kept) { is_within_one_percent(after, kept) }
   } by {
@@ -80,8 +81,8 @@ pub fn adjusted(pair: Pair, side: Side, measure: Measure, locked: Measure? = non
 
 proof fn matches_from_either_side(pair: Pair, side: Side, measure: Measure) {
   claim is_within_one_percent(pair, measure)
-    == (pair.panel(side).exact(measure) is some(own)
-      and pair.panel(side.other()).exact(measure) is some(other)
+    == (pair.panel(side).value(measure) is some(own)
+      and pair.panel(side.other()).value(measure) is some(other)
       and are_within_one_percent(own, other))
 }
 
@@ -89,7 +90,7 @@ proof fn matches_from_either_side(pair: Pair, side: Side, measure: Measure) {
 pub fn lock_on(pair: Pair, side: Side, measure: Measure) -> Lock? {
   value = try pair.panel(side).value(measure)
   is_matched = pair.status(measure) == :matched
-  partner = if is_matched { pair.panel(side.other()).exact(measure) } else { none }
+  partner = if is_matched { pair.panel(side.other()).value(measure) } else { none }
   Lock { measure, value, partner }
 }
 

@@ -3,7 +3,9 @@ import ./samples { generated_panel, panel_of, row_of, scattered }
 
 type FewDots = List<(u8, u8, u8)> where it.size <= 8
 
-fn right_band(pair: Pair) -> Int { pair.right.value(:band) else panic("every panel has one") }
+fn right_band(pair: Pair) -> Int {
+  pair.right.value(:band)?.rounded else panic("every panel has one")
+}
 
 test "each measure can be matched for the usual numbers" {
   (left, right) = each((2, 3), (4, 8), (8, 12), (8, 16), (16, 32))
@@ -127,7 +129,7 @@ test "odd panels keep their dots, and their lock" (
   pair = Pair { left: generated_panel(left), right: generated_panel(right) }
   result = adjusted(pair, :left, measure, locked)
   expect result.left.count() == pair.left.count() and result.right == pair.right
-  if locked != measure and pair.left.value(locked) is some(was) {
-    expect result.left.value(locked) is some(now) and (now - was).abs() * 1000 <= was
+  if locked != measure and pair.left.value(locked)?.rounded is some(was) {
+    expect result.left.value(locked)?.rounded is some(now) and (now - was).abs() * 1000 <= was
   }
 }

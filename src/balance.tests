@@ -43,8 +43,8 @@ fn expect_same_picture(before: Panel, after: Panel, locked: Measure?) {
   }
 
   expect least_factor <= most_factor
-  if locked is some(kept) and before.value(kept) is some(was) {
-    expect after.value(kept) is some(now) and (now - was).abs() * 1000 <= was
+  if locked is some(kept) and before.value(kept)?.rounded is some(was) {
+    expect after.value(kept)?.rounded is some(now) and (now - was).abs() * 1000 <= was
   }
 }
 

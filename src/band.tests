@@ -71,5 +71,6 @@ type Tries = Size where it <= 60
 test "a panel's reading agrees with the polygon, for dots of any size" (tries: Tries, seed: u16) {
   panel = irregular_panel(tries, seed)
   polygon = polygon_area(panel.dots)
-  expect panel.value(:band) is some(band) and polygon - 0.5 <= F64(band) <= polygon * 1.0001 + 0.5
+  expect panel.value(:band)?.rounded is some(band)
+    and polygon - 0.5 <= F64(band) <= polygon * 1.0001 + 0.5
 }

@@ -27,7 +27,7 @@ test "a match changes one panel of one pair, and keeps the lock" {
   expect table_words(screen, "apart").starts_with("apart matched")
 
   // The band was 50 × 6, and a dot of radius 3 at its ends, which is 328.2743.
-  expect app.pair().right.value(:band) is some(band) and 3_279_461 <= band <= 3_286_025
+  expect app.pair().right.value(:band)?.rounded is some(band) and 3_279_461 <= band <= 3_286_025
 }
 
 test "a match that isn't reached says so, and stays in the table" {

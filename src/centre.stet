@@ -17,8 +17,7 @@ pub spec fn is_centred(dots: [Dot]) -> Bool {
 // It's the same picture, wherever it now sits, and every measure reads the same.
 pub spec fn is_same_picture(before: Panel, after: Panel) -> Bool {
   is_same_shape(before.dots, after.dots)
-    and (every measure: Measure { after.value(measure) == before.value(measure) })
-    and every measure: Measure { after.exact(measure) == before.exact(measure) }
+    and every measure: Measure { after.value(measure) == before.value(measure) }
 }
 
 // Fails if that would push a dot off the panel.

@@ -10,7 +10,8 @@ pub type Direction = higher | lower | equal
 pub fn direction(pair: Pair, measure: Measure) -> Direction? {
   (left, right) = try pair.values(measure)
   (more, fewer) = if try pair.larger_side() is :left { (left, right) } else { (right, left) }
-  if more > fewer { :higher } else if more < fewer { :lower } else { :equal }
+  if more.rounded == fewer.rounded { return :equal }
+  if more.rounded > fewer.rounded { :higher } else { :lower }
 }
 
 pub spec fn can_compare(pair: Pair, measure: Measure) -> Bool {
@@ -21,12 +22,14 @@ pub spec fn can_compare(pair: Pair, measure: Measure) -> Bool {
 
 // Whether a baby who looks only for the higher value, or only for the lower, finds the most dots.
 pub spec fn finds_larger(pair: Pair, measure: Measure, looks_for: Direction) -> Bool {
-  pair.left.value(measure) is some(left) and pair.right.value(measure) is some(right) and {
-    picks_left = if looks_for is :higher { left > right } else { left < right }
-    picks_right = if looks_for is :higher { right > left } else { right < left }
-    (picks_left and pair.left.dots.size > pair.right.dots.size)
-      or (picks_right and pair.right.dots.size > pair.left.dots.size)
-  }
+  pair.left.value(measure)?.rounded is some(left)
+    and pair.right.value(measure)?.rounded is some(right)
+    and {
+      picks_left = if looks_for is :higher { left > right } else { left < right }
+      picks_right = if looks_for is :higher { right > left } else { right < left }
+      (picks_left and pair.left.dots.size > pair.right.dots.size)
+        or (picks_right and pair.right.dots.size > pair.left.dots.size)
+    }
 }
 
 pub spec fn always_finds_larger(pairs: [Pair], measure: Measure, looks_for: Direction) -> Bool {

@@ -6,7 +6,9 @@ fn after(panel: Panel, knob: Knob, amount: F64) -> Panel {
   draft.panel
 }
 
-fn value(panel: Panel, measure: Measure) -> Size { panel.value(measure) else panic("it has one") }
+fn value(panel: Panel, measure: Measure) -> Size {
+  panel.value(measure)?.rounded else panic("it has one")
+}
 
 test "growing scales the dots where they are" {
   expect after(row_of(4, 200), :grow, F64(1.5).ln()).dots == row_of(4, 300).dots

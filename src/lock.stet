@@ -2,19 +2,16 @@
 import ./knob { Draft, Knob, knobs_for }
 import ./measure { Measure }
 import ./panel { Panel }
-import ./value { Amount, Exact, is_match }
+import ./value { Value, is_match }
 
 // `value` is the measure before the adjustment. `partner` is the other panel's, if the two matched.
-pub data Lock { measure: Measure, value: Amount, partner: Exact? }
+pub data Lock { measure: Measure, value: Value, partner: Value? }
 
 // The measure may move by 0.1%, since dots come in whole hundredths, but not out of a match.
 pub fn Lock.holds_in(self, panel: Panel) -> Bool {
   now = panel.value(@measure) else return false
-  if @partner is some(other) and panel.exact(@measure) is some(own) and not is_match(own, other) {
-    return false
-  }
-
-  (now - @value).abs() * 1000 <= @value
+  if @partner is some(other) and not is_match(now, other) { return false }
+  (now.rounded - @value.rounded).abs() * 1000 <= @value.rounded
 }
 
 // Restoring aims well inside what's allowed, so that repeated adjustments drift only slowly.
@@ -63,5 +60,5 @@ fn Lock.nearest_by(self, draft: Draft, knob: Knob, edit work: Int) -> Draft {
 // The logarithm is nearly a straight line in each knob, which suits the secant method.
 fn Lock.error_in(self, draft: Draft) -> F64 {
   now = draft.panel.value(@measure) else panic("the panel has as many dots as when it was locked")
-  if now == @value { 0.0 } else { (F64(now) / F64(@value)).ln() }
+  if now.rounded == @value.rounded { 0.0 } else { (F64(now.rounded) / F64(@value.rounded)).ln() }
 }

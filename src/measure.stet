@@ -2,7 +2,7 @@
 import math { pi, tau }
 import ./band
 import ./dot { Dot, is_same_shape }
-import ./value { Amount, DotCount, Exact, per_hundredth }
+import ./value { Amount, DotCount, Fraction, Value, per_hundredth }
 
 pub table Measure | label: Str      | meaning: Str {
   area            | "total area"    | "the areas of all the dots, added up"
@@ -53,9 +53,9 @@ pub spec fn has_sums_of(readings: Readings, dots: [Dot]) -> Bool {
 
 // The dots mustn't overlap.
 pub fn Readings.of(dots: [Dot]) -> Readings {
-  claim every measure: Measure { is_reading(result.get(measure), measure, dots) }
+  claim every measure: Measure { is_reading(result.value(measure)?.rounded, measure, dots) }
   claim has_sums_of(result, dots)
-  claim if result.get(:spacing) is some(spacing) {
+  claim if result.value(:spacing)?.rounded is some(spacing) {
     (F64(spacing) - nearest_gaps(dots).sum() / F64(dots.size) * 100.0).abs() <= 0.51
   }
 
@@ -139,23 +139,16 @@ fn circumference(radius: Int) -> Amount {
   rounded(tau * F64(radius * per_hundredth))
 }
 
-pub fn Readings.get(self, measure: Measure) -> Amount? {
+pub fn Readings.value(self, measure: Measure) -> Value? {
   match measure {
-    :area => @area
-    :outline => @outline
-    :spacing => @spacing
-    :band => @band
-    :size => @size
-  }
-}
-
-pub fn Readings.exact(self, measure: Measure) -> Exact? {
-  amount = try @get(measure)
-  match measure {
-    :area => Exact { total: @squared_radii }
-    :outline => Exact { total: @radii }
-    :size => Exact { total: @squared_radii, count: @count }
-    :spacing | :band => Exact { total: amount }
+    :area => Value { rounded: @area, for_ratio: Fraction { total: @squared_radii } }
+    :outline => Value { rounded: @outline, for_ratio: Fraction { total: @radii } }
+    :spacing => Value.of_rounded(try @spacing)
+    :band => Value.of_rounded(@band)
+    :size => Value {
+      rounded: try @size,
+      for_ratio: Fraction { total: @squared_radii, count: @count },
+    }
   }
 }
 

@@ -2,7 +2,7 @@ import ./samples { generated_panel, irregular_panel, panel_of }
 
 fn values(dots: [(Int, Int, Int)]) -> List<Size?> {
   panel = panel_of(dots)
-  Measure.all.map(measure => panel.value(measure))
+  Measure.all.map(measure => panel.value(measure)?.rounded)
 }
 
 test "an empty panel has no spacing and no dot size" { expect values([]) == [0, 0, none, 0, none] }
@@ -36,7 +36,8 @@ fn plain_spacing(dots: [Dot]) -> F64? {
 test "a panel's spacing agrees with a plain model" (tries: u8, seed: u16) {
   panel = irregular_panel(tries, seed)
   if plain_spacing(panel.dots) is some(plain) {
-    expect panel.value(:spacing) is some(spacing) and F64(spacing).is_near(100.0 * plain, 0.501)
+    expect panel.value(:spacing)?.rounded is some(spacing)
+      and F64(spacing).is_near(100.0 * plain, 0.501)
   } else {
     expect panel.value(:spacing) is none
   }

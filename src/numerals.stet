@@ -1,15 +1,16 @@
 // How values and percentages are written, on the screen and in the report.
 import ./dot { hundredths }
-import ./value { Amount, Exact, per_hundredth, ratio }
+import ./value { Value, per_hundredth, ratio }
 
 // To the nearest hundredth.
-pub fn amount_text(amount: Amount?) -> Text {
-  if amount is some(known) { hundredths((known + per_hundredth / 2) / per_hundredth) } else { "-" }
+pub fn value_text(value: Value?) -> Text {
+  known = value else return "-"
+  hundredths((known.rounded + per_hundredth / 2) / per_hundredth)
 }
 
 // Says how far the higher value is above the lower, as in "2.5%". That's to the nearest tenth, but
 // never rounded down to 1.0% or 10.0%. It's none if only the lower value is zero.
-pub fn percent_apart(a: Exact, b: Exact) -> Text? {
+pub fn percent_apart(a: Value, b: Value) -> Text? {
   (x, y) = ratio(a, b)
   if x == y { return "0.0%" }
   if min(x, y) == 0 { return none }

@@ -1,7 +1,10 @@
-fn apart(a: Amount, b: Amount) -> Text? { percent_apart(Exact { total: a }, Exact { total: b }) }
+import ./value { Amount }
+
+fn apart(a: Amount, b: Amount) -> Text? { percent_apart(Value.of_rounded(a), Value.of_rounded(b)) }
 
 test "a value is shown to the nearest hundredth" {
-  expect amount_text(7949) == "0.79" and amount_text(7950) == "0.80" and amount_text(none) == "-"
+  expect value_text(Value.of_rounded(7949)) == "0.79"
+  expect value_text(Value.of_rounded(7950)) == "0.80" and value_text(none) == "-"
 }
 
 test "a near miss isn't shown as 1.0%" {

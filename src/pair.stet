@@ -2,7 +2,7 @@
 import ./measure { Measure }
 import ./numerals { percent_apart }
 import ./panel { Panel }
-import ./value { Amount, Exact, is_match }
+import ./value { Value, is_match }
 
 pub type Side = left | right
 
@@ -38,16 +38,12 @@ pub fn Pair.larger_side(self) -> Side? {
 }
 
 // Returns the left and the right panel's values, if both have one.
-pub fn Pair.values(self, measure: Measure) -> (Amount, Amount)? {
+pub fn Pair.values(self, measure: Measure) -> (Value, Value)? {
   (try @left.value(measure), try @right.value(measure))
 }
 
-pub fn Pair.exact_values(self, measure: Measure) -> (Exact, Exact)? {
-  (try @left.exact(measure), try @right.exact(measure))
-}
-
 pub fn Pair.percent_apart(self, measure: Measure) -> Text? {
-  (left, right) = try @exact_values(measure)
+  (left, right) = try @values(measure)
   percent_apart(left, right)
 }
 
@@ -65,7 +61,7 @@ spec fn share(panel: Panel, other: Panel, measure: Measure) -> Int? {
     :area => panel.dots.sum(dot => dot.radius * dot.radius)
     :outline => panel.dots.sum(dot => Int(dot.radius))
     :size => panel.dots.sum(dot => dot.radius * dot.radius) * other.dots.size
-    :spacing | :band => value
+    :spacing | :band => value.rounded
   }
 }
 
@@ -85,6 +81,6 @@ pub fn Pair.status(self, measure: Measure) -> Status {
   claim (result == :not_reached)
     == (@asked.has(measure) and not is_within_one_percent(self, measure))
 
-  if @exact_values(measure) is some((left, right)) and is_match(left, right) { return :matched }
+  if @values(measure) is some((left, right)) and is_match(left, right) { return :matched }
   if @asked.has(measure) { :not_reached } else { :unmatched }
 }

@@ -100,7 +100,7 @@ fn expect_true_percentages(pair: Pair) {
     }
 
     (a, b) = if measure is :spacing | :band and pair.values(measure) is some((left, right)) {
-      (F64(left), F64(right))
+      (F64(left.rounded), F64(right.rounded))
     } else {
       (unrounded(pair.left, measure), unrounded(pair.right, measure))
     }

@@ -2,7 +2,7 @@
 // by hand, adjusted or read from a file.
 import ./dot { Dot, is_same_shape, panel_size }
 import ./measure { Measure, Readings, has_sums_of, is_reading, same_shape_reads_alike }
-import ./value { Amount, Exact }
+import ./value { Value }
 
 // A Panel never changes, so its readings are taken once.
 pub type Panel { pub readonly dots: List<Dot>, readings: Readings }
@@ -15,7 +15,9 @@ pub type Panel { pub readonly dots: List<Dot>, readings: Readings }
   claim has_room(@dots)
   // The readings are those of these dots, and are never left over from others.
   claim Readings.of(@dots) returns _ and @readings == Readings.of(@dots)
-  claim every measure: Measure { is_reading(@readings.get(measure), measure, @dots) }
+  claim every measure: Measure {
+    is_reading(@readings.value(measure)?.rounded, measure, @dots)
+  }
   claim has_sums_of(@readings, @dots)
 
 spec fn is_inside(dot: Dot) -> Bool {
@@ -60,21 +62,16 @@ pub fn Panel.of(take dots: List<Dot>) -> Panel {
 
 pub fn Panel.count(self) -> Size { @dots.size }
 
-// This is what's shown, locked and flagged.
-pub fn Panel.value(self, measure: Measure) -> Amount? {
-  claim result == Readings.of(@dots).get(measure)
-  claim is_reading(result, measure, @dots)
+pub fn Panel.value(self, measure: Measure) -> Value? {
+  claim result == Readings.of(@dots).value(measure)
+  claim is_reading(result?.rounded, measure, @dots)
 
-  @readings.get(measure)
+  @readings.value(measure)
 }
-
-// This is what's matched, and what leans and percentages go by.
-pub fn Panel.exact(self, measure: Measure) -> Exact? { @readings.exact(measure) }
 
 pub proof fn same_shape_has_same_values(before: Panel, after: Panel) {
   require is_same_shape(before.dots, after.dots)
   claim every measure: Measure { after.value(measure) == before.value(measure) }
-  claim every measure: Measure { after.exact(measure) == before.exact(measure) }
 
   same_shape_reads_alike(before.dots, after.dots)
 }

@@ -1,7 +1,7 @@
 // The text of the report on the whole set, which is shown by r and exported as report.txt.
 import ./flag { Direction }
 import ./measure { Measure }
-import ./numerals { amount_text }
+import ./numerals { value_text }
 import ./pair { Pair }
 import ./report_spec {
   gives_away, has_every_flag, has_every_miss, has_every_verdict, is_flag_line, is_miss_line,
@@ -201,7 +201,7 @@ fn comparison(pair: Pair) -> List<Text> {
 fn comparison_row(pair: Pair, measure: Measure) -> Text {
   claim is_neutral(result) and is_status_row(result, pair, measure)
 
-  (left, right) = (amount_text(pair.left.value(measure)), amount_text(pair.right.value(measure)))
+  (left, right) = (value_text(pair.left.value(measure)), value_text(pair.right.value(measure)))
   numbers = row(measure.label, [left, right, pair.percent_apart(measure) else "-"])
   "{numbers}  {pair.status(measure).label}"
 }

@@ -36,7 +36,7 @@ fn plain_ratio(pair: Pair, measure: Measure) -> (Int, Int)? {
   extra_dots = pair.left.dots.size - pair.right.dots.size
   if extra_dots == 0 { return none }
   (many, few) = if extra_dots > 0 { (pair.left, pair.right) } else { (pair.right, pair.left) }
-  four_places = (try many.value(measure), try few.value(measure))
+  four_places = (try many.value(measure)?.rounded, try few.value(measure)?.rounded)
   match measure {
     :area => (sum_of_radii(many, 2), sum_of_radii(few, 2))
     :outline => (sum_of_radii(many, 1), sum_of_radii(few, 1))
@@ -62,7 +62,7 @@ fn expect_flags_as_counted(pairs: [Pair]) {
     var higher = 0, lower = 0, equal = 0
     for pair in pairs {
       (some(left), some(right)) =
-        (pair.left.value(measure), pair.right.value(measure)) else continue
+        (pair.left.value(measure)?.rounded, pair.right.value(measure)?.rounded) else continue
       extra_dots = pair.left.dots.size - pair.right.dots.size
       if extra_dots == 0 { continue }
       if left == right {
@@ -170,8 +170,7 @@ test "each pair's table has its own values and statuses" (rows: Rows, asked: [Me
     title = "Pair {index + 1}: {pair.left.dots.size} left, {pair.right.dots.size} right"
     at = lines.find(title) else panic("the report lacks {title}")
     for measure in Measure.all {
-      (left, right) =
-        (amount_text(pair.left.value(measure)), amount_text(pair.right.value(measure)))
+      (left, right) = (value_text(pair.left.value(measure)), value_text(pair.right.value(measure)))
       (apart, status) = (pair.percent_apart(measure) else "-", pair.status(measure).label)
       expect lines[at + 2 + Int(measure)] == "{measure.label} {left} {right} {apart} {status}"
     }

@@ -43,7 +43,7 @@ pub fn log_ratio(pair: Pair, measure: Measure) -> F64? {
 
 pub fn log_value(panel: Panel, measure: Measure) -> F64? {
   value = try panel.value(measure)
-  if value == 0 { none } else { F64(value).ln() }
+  if value.rounded == 0 { none } else { F64(value.rounded).ln() }
 }
 
 // Returns none if the aim doesn't suit this pair under this lock, or the resized dots don't fit.

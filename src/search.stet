@@ -3,7 +3,7 @@ import ./knob { Draft, Knob, knobs_for }
 import ./lock { Lock }
 import ./measure { Measure }
 import ./panel { Panel }
-import ./value { Amount, Exact, is_match }
+import ./value { Value, is_match }
 
 const first_step = 0.25
 const last_step = 0.00002
@@ -15,27 +15,29 @@ const rounds = 8
 // panels with hundreds of dots get that far.
 const max_work = 400_000_000
 
-// The search steers by `value`, and `exact` decides whether it has found a match.
-pub data Goal { measure: Measure, value: Amount, exact: Exact }
+// `value` is the other panel's.
+pub data Goal { measure: Measure, value: Value }
 
-fn Goal.is_exact_in(self, panel: Panel) -> Bool { panel.value(@measure) == @value }
+fn Goal.leaves_nothing_to_gain(self, panel: Panel) -> Bool {
+  panel.value(@measure)?.rounded == @value.rounded
+}
 
 fn Goal.is_met_by(self, panel: Panel) -> Bool {
-  panel.exact(@measure) is some(own) and is_match(own, @exact)
+  panel.value(@measure) is some(own) and is_match(own, @value)
 }
 
 // Returns whether `to` is closer than `from`, by at least this share of the measure.
 fn Goal.gains(self, from: Panel, to: Panel, share: F64) -> Bool {
-  before = from.value(@measure) else return false
-  after = to.value(@measure) else return false
-  gain = (before - @value).abs() - (after - @value).abs()
+  before = from.value(@measure)?.rounded else return false
+  after = to.value(@measure)?.rounded else return false
+  gain = (before - @value.rounded).abs() - (after - @value.rounded).abs()
   gain > 0 and F64(gain) >= share * F64(before)
 }
 
 spec fn is_no_further(goal: Goal, from: Panel, to: Panel) -> Bool {
-  if from.value(goal.measure) is some(before) {
-    to.value(goal.measure) is some(after)
-      and (after - goal.value).abs() <= (before - goal.value).abs()
+  if from.value(goal.measure)?.rounded is some(before) {
+    to.value(goal.measure)?.rounded is some(after)
+      and (after - goal.value.rounded).abs() <= (before - goal.value.rounded).abs()
   }
 }
 
@@ -69,7 +71,7 @@ fn best_by_knob(take start: Draft, knob: Knob, goal: Goal, lock: Lock?, edit wor
   claim is_no_further(goal, (old start).panel, result.panel)
 
   var best = start, step = first_step, has_tried_other_way = false
-  while step.abs() > last_step and work < max_work and not goal.is_exact_in(best.panel) {
+  while step.abs() > last_step and work < max_work and not goal.leaves_nothing_to_gain(best.panel) {
     turned = turned_under(lock, best, knob, step, edit work)
     if turned is some(next) and goal.gains(best.panel, next.panel, step.abs() / 100.0) {
       (best, has_tried_other_way) = (next, false)

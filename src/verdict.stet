@@ -36,7 +36,7 @@ pub fn lean(pair: Pair, measure: Measure) -> Lean {
   claim (result is :strongly_higher) == leans_strongly(pair, measure, :higher)
   claim (result is :strongly_lower) == leans_strongly(pair, measure, :lower)
 
-  (left, right) = pair.exact_values(measure) else return :level
+  (left, right) = pair.values(measure) else return :level
   if is_match(left, right) { return :level }
   is_strong = are_far_apart(left, right)
   match flag.direction(pair, measure) {

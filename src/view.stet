@@ -7,7 +7,7 @@ import ./flag { always_finds_larger, can_compare }
 import ./keys
 import ./measure { Measure }
 import ./notice { Notice }
-import ./numerals { amount_text }
+import ./numerals { value_text }
 import ./pair { Pair, Side, is_within_one_percent }
 import ./picture
 import ./report { report }
@@ -133,7 +133,7 @@ fn measures(app: App) {
 
   for side in Side.all {
     table_row(side.name, measure => {
-      amount = amount_text(pair.panel(side).value(measure))
+      amount = value_text(pair.panel(side).value(measure))
       if app.locked == measure { ("lock {amount}", accent) } else { (amount, Style {}) }
     })
   }

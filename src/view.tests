@@ -46,7 +46,7 @@ test "each value in the table is whole and stands apart, under any lock" (
   (_, screen) = after([Pair { left: panel, right: panel }], "{Int(locked) + 1}l")
   row = table_words(screen, "left")
   expect row.words().filter(word => not word.bytes.all(byte => byte.is_letter())).join(" ")
-    == Measure.all.map(measure => amount_text(panel.value(measure))).join(" ")
+    == Measure.all.map(measure => value_text(panel.value(measure))).join(" ")
 }
 
 test "equal dots are as far apart in their totals as in their numbers" {
