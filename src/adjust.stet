@@ -1,5 +1,5 @@
 // Adjusts one panel of a pair toward the other, and says what that may and may not change.
-import ./lock { Lock }
+import ./lock { is_kept, lock_on }
 import ./measure { Measure }
 import ./pair { Pair, Side, is_within_one_percent }
 import ./panel { Panel }
@@ -17,13 +17,6 @@ spec fn is_no_further_apart(before: Pair, after: Pair, measure: Measure) -> Bool
 
 spec fn has_some(panel: Panel, measure: Measure) -> Bool {
   panel.dots.size > 0 and panel.value(measure) is not none
-}
-
-// The measure has moved by no more than 0.1%.
-pub spec fn is_kept(before: Panel, after: Panel, measure: Measure) -> Bool {
-  if before.value(measure)?.rounded is some(was) {
-    after.value(measure)?.rounded is some(now) and 999 * was <= 1000 * now <= 1001 * was
-  }
 }
 
 // The lock binds one adjustment, so its 0.1% can add up over many. A match can't be lost that way.
@@ -84,14 +77,6 @@ proof fn matches_from_either_side(pair: Pair, side: Side, measure: Measure) {
     == (pair.panel(side).value(measure) is some(own)
       and pair.panel(side.other()).value(measure) is some(other)
       and are_within_one_percent(own, other))
-}
-
-// Returns none if the panel lacks the measure, so that there's nothing to keep.
-pub fn lock_on(pair: Pair, side: Side, measure: Measure) -> Lock? {
-  value = try pair.panel(side).value(measure)
-  is_matched = pair.status(measure) == :matched
-  partner = if is_matched { pair.panel(side.other()).value(measure) } else { none }
-  Lock { measure, value, partner }
 }
 
 // However many adjustments follow, of either panel, a locked measure that was matched stays

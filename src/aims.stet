@@ -18,7 +18,7 @@ const margin = 0.04
 const ratios: List<F64?> = [none, strong_edge + margin, -strong_edge - margin, 0.0, 0.05, -0.05]
 
 // Smaller dots make room in a crowded panel, and larger ones are the only way to move some measures
-// while another is held. The last goes down to the least radius.
+// while another is held. The last goes down to `fair.min_balancing_radius`.
 const growths: List<F64> = [0.0, -0.4, 0.5, -5.0]
 
 // No shift, the two extremes, and the eleven between them.

@@ -1,12 +1,12 @@
 // What balancing may and may not change, and the check that every result has to pass.
-import ./adjust { is_kept, lock_on }
 import ./dot { Dot }
+import ./lock { is_kept, lock_on }
 import ./measure { Measure }
 import ./pair { Pair, Side, is_within_one_percent }
 import ./verdict { is_balanced, unbalanced_measures }
 
-// Balancing shrinks no dot below this.
-pub const least_radius = 100
+// Balancing shrinks no dot below this, though m and edits by hand may go down to `dot.min_radius`.
+pub const min_balancing_radius = 100
 
 // How far a radius may be from the old one times its panel's factor.
 const radius_slack = 2
@@ -97,7 +97,7 @@ fn allows_radii(before: [Dot], after: [Dot]) -> Bool {
   if after.size != before.size { return false }
   for i in 0..before.size {
     (was, now) = (before[i].radius, after[i].radius)
-    if now < min(was, least_radius) { return false }
+    if now < min(was, min_balancing_radius) { return false }
     for j in 0..before.size {
       if (now - radius_slack) * before[j].radius > (after[j].radius + radius_slack) * was {
         return false

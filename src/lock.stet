@@ -1,11 +1,27 @@
 // Keeps one measure of a panel where it is while another is adjusted.
 import ./knob { Draft, Knob, knobs_for }
 import ./measure { Measure }
+import ./pair { Pair, Side }
 import ./panel { Panel }
 import ./value { Value, is_match }
 
 // `value` is the measure before the adjustment. `partner` is the other panel's, if the two matched.
 pub data Lock { measure: Measure, value: Value, partner: Value? }
+
+// Returns none if the panel lacks the measure, so that there's nothing to keep.
+pub fn lock_on(pair: Pair, side: Side, measure: Measure) -> Lock? {
+  value = try pair.panel(side).value(measure)
+  is_matched = pair.status(measure) == :matched
+  partner = if is_matched { pair.panel(side.other()).value(measure) } else { none }
+  Lock { measure, value, partner }
+}
+
+// The measure has moved by no more than 0.1%.
+pub spec fn is_kept(before: Panel, after: Panel, measure: Measure) -> Bool {
+  if before.value(measure)?.rounded is some(was) {
+    after.value(measure)?.rounded is some(now) and 999 * was <= 1000 * now <= 1001 * was
+  }
+}
 
 // The measure may move by 0.1%, since dots come in whole hundredths, but not out of a match.
 pub fn Lock.holds_in(self, panel: Panel) -> Bool {

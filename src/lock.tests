@@ -1,5 +1,3 @@
-import ./adjust { lock_on }
-import ./pair { Pair }
 import ./samples { row_of }
 import ./value { Amount }
 

@@ -1,6 +1,6 @@
 // Reshapes both panels of a pair, so that its measures lean the ways that are aimed for. It only
 // tries, so its caller has to see what came of it, and whether that's allowed.
-import ./fair { least_radius, must_stay_matched }
+import ./fair { min_balancing_radius, must_stay_matched }
 import ./knob { Draft, Knob }
 import ./measure { Measure }
 import ./pair { Pair, Side }
@@ -82,7 +82,7 @@ pub fn reshaped(pair: Pair, aim: Aim, locked: Measure?, edit effort: Effort) -> 
 // Returns none if there are no dots.
 fn least_growth(panel: Panel) -> F64? {
   smallest = try panel.dots.map(dot => dot.radius).min()
-  min((F64(least_radius) / F64(smallest)).ln(), 0.0)
+  min((F64(min_balancing_radius) / F64(smallest)).ln(), 0.0)
 }
 
 fn resized(panel: Panel, growth: F64, edit effort: Effort) -> Draft? {
