@@ -1,12 +1,13 @@
+import ./effort { Effort }
 import ./panel { Panel }
-import ./reshape { Effort, reshaped }
+import ./reshape { reshaped }
 import ./samples { row_of }
 import ./verdict { Lean, lean }
 
 // How total area, total outline and dot size lean after each shift.
 fn leans_after_shifts(pair: Pair) -> List<List<Lean>> {
   shifts(pair, none).map(shift => {
-    var effort = Effort.new(1_000_000)
+    var effort = Effort { ..Effort.for_balancing(), limit: 1_000_000 }
     version = reshaped(pair, Aim { shift }, none, edit effort) else panic("the dots fit")
     by_size.map(measure => lean(version, measure))
   })

@@ -2,14 +2,14 @@
 // grow until some choice from them is as good as can be hoped for, or the effort is used up.
 import ./aims { Aims, by_size }
 import ./choose { Option, balancing, preferred }
+import ./effort { Effort }
 import ./fair { allows, allows_set, is_fair_gain }
 import ./measure { Measure }
 import ./pair { Pair, Side }
-import ./reshape { Effort, log_value, reshaped }
+import ./reshape { log_value, reshaped }
 import ./verdict { lean, unbalanced_measures }
 
-// A billion units of work take about a second.
-const max_work = 9_000_000_000
+// The work that the pairs share at first, which takes about a tenth of a second.
 const first_round = 100_000_000
 
 // Returns the pairs as they are, unless it can balance one more measure. Others may stay
@@ -25,7 +25,7 @@ pub fn rebalanced(pairs: [Pair], locked: Measure?) -> List<Pair> {
 fn searched(pairs: [Pair], locked: Measure?) -> List<Pair> {
   uneven = unbalanced_measures(pairs)
   kept = Measure.all.filter(measure => not uneven.has(measure))
-  var menus = pairs.map(pair => Menu.of(pair, locked)), effort = Effort.new(max_work)
+  var menus = pairs.map(pair => Menu.of(pair, locked)), effort = Effort.for_balancing()
 
   // Every pair gets the same allowance, so that a crowded one can't starve the others.
   var allowance = first_round / pairs.size + 1

@@ -1,6 +1,7 @@
 // The ways in which the program may reshape a panel. Each acts on all the dots at once, so the
 // picture keeps its character. The work is in floats, and only `Panel.of` decides what's allowed.
 import ./dot { Dot, clearance, dot_at, min_radius, panel_size }
+import ./effort { Effort }
 import ./measure { Measure }
 import ./panel { Panel }
 
@@ -43,8 +44,8 @@ const max_sweeps = 60
 const sweeps_per_measurement = 8
 
 // Turns a knob by `amount`, where 0.1 is a change of about a tenth, and nudges the dots apart.
-// Returns none if they don't fit. It adds to `work` about how many pairs of dots it looked at.
-pub fn Draft.turned(self, knob: Knob, amount: F64, edit work: Int) -> Draft? {
+// Returns none if they don't fit. It adds to `effort` about how many pairs of dots it looked at.
+pub fn Draft.turned(self, knob: Knob, amount: F64, edit effort: Effort) -> Draft? {
   claim if result is some(changed) { changed.panel.count() == @panel.count() }
 
   var discs = @discs
@@ -56,7 +57,7 @@ pub fn Draft.turned(self, knob: Knob, amount: F64, edit work: Int) -> Draft? {
   }
 
   for edit disc in discs { disc.radius = max(disc.radius, F64(min_radius)) }
-  work += (separate(edit discs) + sweeps_per_measurement) * discs.size * discs.size / 2
+  effort.spent += (separate(edit discs) + sweeps_per_measurement) * discs.size * discs.size / 2
   panel = Panel.of(try rounded(discs)) catch _ { return none }
   Draft { panel, discs }
 }

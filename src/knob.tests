@@ -1,8 +1,8 @@
 import ./samples { generated_panel, panel_of, row_of }
 
 fn after(panel: Panel, knob: Knob, amount: F64) -> Panel {
-  var work = 0
-  draft = Draft.of(panel).turned(knob, amount, edit work) else panic("the dots fit")
+  var effort = Effort.for_matching()
+  draft = Draft.of(panel).turned(knob, amount, edit effort) else panic("the dots fit")
   draft.panel
 }
 
@@ -23,8 +23,8 @@ test "dots shrink no further than the smallest size" {
 }
 
 test "dots that can't fit are refused" {
-  var work = 0
-  expect Draft.of(row_of(9, 400)).turned(:grow, 2.0, edit work) is none and work > 0
+  var effort = Effort.for_matching()
+  expect Draft.of(row_of(9, 400)).turned(:grow, 2.0, edit effort) is none and effort.spent > 0
 }
 
 test "varying makes equal dots unequal, and turning it down evens them again" {
@@ -45,9 +45,9 @@ test "evening out widens the narrow gaps" {
 }
 
 test "no knob loses a dot" (seeds: [(u8, u8, u8)], knob: Knob, amount: i8) {
-  var work = 0
+  var effort = Effort.for_matching()
   panel = generated_panel(seeds)
-  if Draft.of(panel).turned(knob, F64(amount) / 64.0, edit work) is some(changed) {
+  if Draft.of(panel).turned(knob, F64(amount) / 64.0, edit effort) is some(changed) {
     expect changed.panel.count() == panel.count()
   }
 }

@@ -1,4 +1,5 @@
 // Keeps one measure of a panel where it is while another is adjusted.
+import ./effort { Effort }
 import ./knob { Draft, Knob, knobs_for }
 import ./measure { Measure }
 import ./pair { Pair, Side }
@@ -39,14 +40,14 @@ const max_guesses = 8
 const max_turn = 0.5
 
 // Brings the measure back after `turned` has moved it, by some other knob.
-pub fn Lock.restored(self, draft: Draft, turned: Knob, edit work: Int) -> Draft? {
+pub fn Lock.restored(self, draft: Draft, turned: Knob, edit effort: Effort) -> Draft? {
   claim if result is some(held) {
     @holds_in(held.panel) and held.panel.count() == draft.panel.count()
   }
 
   for knob in knobs_for(@measure) {
     if knob == turned { continue }
-    nearest = @nearest_by(draft, knob, edit work)
+    nearest = @nearest_by(draft, knob, edit effort)
     if @holds_in(nearest.panel) { return nearest }
   }
 
@@ -54,14 +55,14 @@ pub fn Lock.restored(self, draft: Draft, turned: Knob, edit work: Int) -> Draft?
 }
 
 // Finds how far to turn the knob by the secant method.
-fn Lock.nearest_by(self, draft: Draft, knob: Knob, edit work: Int) -> Draft {
+fn Lock.nearest_by(self, draft: Draft, knob: Knob, edit effort: Effort) -> Draft {
   claim result.panel.count() == draft.panel.count()
 
   var nearest = draft, amount = 0.0, error = @error_in(draft), slope = 2.0
   for _ in 0..max_guesses {
     if @error_in(nearest).abs() <= close_enough { break }
     turn = (-error / slope).clamp(-max_turn, max_turn)
-    guess = draft.turned(knob, amount + turn, edit work) else break
+    guess = draft.turned(knob, amount + turn, edit effort) else break
     if @error_in(guess).abs() < @error_in(nearest).abs() { nearest = guess }
 
     // The measure rises with the knob, so any other slope is only rounding, or a jam.

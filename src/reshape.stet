@@ -1,5 +1,6 @@
 // Reshapes both panels of a pair, so that its measures lean the ways that are aimed for. It only
 // tries, so its caller has to see what came of it, and whether that's allowed.
+import ./effort { Effort }
 import ./fair { min_balancing_radius, must_stay_matched }
 import ./knob { Draft, Knob }
 import ./measure { Measure }
@@ -14,25 +15,14 @@ pub data Aim {
   band: F64? = none,
 }
 
-// No knob is turned once the work reaches its limit, or the time is up. Work is counted as
-// `Draft.turned` counts it, so that a result can be repeated. The deadline is for a slow machine,
-// and for a picture such as a ring, whose band takes far longer than is counted.
-pub data Effort { spent: Int = 0, limit: Int, deadline: MonotonicTime }
-
-// This leaves a second to choose among what was found.
-const max_time = 9s
-
-pub fn Effort.new(limit: Int) -> Effort { Effort { limit, deadline: Clock.monotonic() + max_time } }
-
-pub fn Effort.is_used_up(self) -> Bool { @spent >= @limit or Clock.monotonic() >= @deadline }
-
 // In a small panel, most of the time goes on the band, and not on pairs of dots.
 const work_per_dot = 600
 
-fn Effort.turn(edit self, draft: Draft, knob: Knob, amount: F64) -> Draft? {
-  if @is_used_up() { return none }
-  @spent += work_per_dot * draft.panel.count()
-  draft.turned(knob, amount, edit @spent)
+// No knob is turned once the effort is used up.
+fn turned_within(edit effort: Effort, draft: Draft, knob: Knob, amount: F64) -> Draft? {
+  if effort.is_used_up() { return none }
+  effort.spent += work_per_dot * draft.panel.count()
+  draft.turned(knob, amount, edit effort)
 }
 
 // Returns none if a panel lacks the measure, or has no dots.
@@ -89,7 +79,7 @@ fn resized(panel: Panel, growth: F64, edit effort: Effort) -> Draft? {
   if growth == 0.0 { return Draft.of(panel) }
 
   // Starting afresh from the rounded dots means that no later turn changes a radius.
-  Draft.of((try effort.turn(Draft.of(panel), :grow, growth)).panel)
+  Draft.of((try turned_within(edit effort, Draft.of(panel), :grow, growth)).panel)
 }
 
 // A logarithm of spacing or band area for one panel, and how far from it is close enough.
@@ -165,7 +155,7 @@ fn toward(take start: Draft, goal: Goal, knob: Knob, held: Goal?, edit effort: E
 }
 
 fn turned_holding(held: Goal?, draft: Draft, knob: Knob, turn: F64, edit effort: Effort) -> Draft? {
-  turned = try effort.turn(draft, knob, turn)
+  turned = try turned_within(edit effort, draft, knob, turn)
   goal = held else return turned
   restored = toward(turned, goal, :spread, none, edit effort)
   if goal.is_met_by(restored) { restored } else { none }

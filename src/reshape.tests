@@ -3,7 +3,7 @@ import ./fair { allows }
 import ./samples { row_of, scattered }
 
 fn after(pair: Pair, aim: Aim, locked: Measure? = none) -> Pair {
-  var effort = Effort.new(100_000_000)
+  var effort = Effort { ..Effort.for_balancing(), limit: 100_000_000 }
   result = reshaped(pair, aim, locked, edit effort) else panic("the aim suits the pair")
   expect allows(pair, result, locked)
   result
@@ -50,7 +50,7 @@ test "a match that was asked for is brought back too" {
 
 test "nothing is turned once the work or the time is used up" {
   (limit, wait) = each((0, 0s), (100_000_000, 10s))
-  var effort = Effort.new(limit)
+  var effort = Effort { ..Effort.for_balancing(), limit }
   _ = tasks.sleep(wait)
   pair = scattered(8, 16, 1)
   expect reshaped(pair, Aim { band: 0.0 }, none, edit effort) == pair and effort.spent == 0

@@ -1,4 +1,5 @@
 // Searches for a layout of one panel that brings a measure to a goal.
+import ./effort { Effort }
 import ./knob { Draft, Knob, knobs_for }
 import ./lock { Lock }
 import ./measure { Measure }
@@ -10,10 +11,6 @@ const last_step = 0.00002
 
 // Making 8 dots uneven enough to match 4, under a lock, takes more than four.
 const rounds = 8
-
-// The search stops after looking at this many pairs of dots, which takes a second or two. Only
-// panels with hundreds of dots get that far.
-const max_work = 400_000_000
 
 // `value` is the other panel's.
 pub data Goal { measure: Measure, value: Value }
@@ -51,12 +48,12 @@ pub fn closest(panel: Panel, goal: Goal, lock: Lock?) -> Panel {
   claim if panel.count() == 0 or panel.value(goal.measure) is none { result == panel }
 
   if goal.is_met_by(panel) { return panel }
-  var best = Draft.of(panel), work = 0
+  var best = Draft.of(panel), effort = Effort.for_matching()
   for _ in 0..rounds {
     for knob in knobs_for(goal.measure) {
       // The lock would only turn its own first knob back.
       if lock is some(held) and knob == knobs_for(held.measure)[0] { continue }
-      if not goal.is_met_by(best.panel) { best = best_by_knob(best, knob, goal, lock, edit work) }
+      if not goal.is_met_by(best.panel) { best = best_by_knob(best, knob, goal, lock, edit effort) }
     }
   }
 
@@ -65,14 +62,22 @@ pub fn closest(panel: Panel, goal: Goal, lock: Lock?) -> Panel {
 
 // Turns one knob for as long as that helps, and then by half as much, and so on. A turn has to gain
 // something in proportion to its size.
-fn best_by_knob(take start: Draft, knob: Knob, goal: Goal, lock: Lock?, edit work: Int) -> Draft {
+fn best_by_knob(
+  take start: Draft,
+  knob: Knob,
+  goal: Goal,
+  lock: Lock?,
+  edit effort: Effort,
+) -> Draft {
   claim result.panel.count() == (old start).panel.count()
   claim if lock is some(held) and held.holds_in((old start).panel) { held.holds_in(result.panel) }
   claim is_no_further(goal, (old start).panel, result.panel)
 
   var best = start, step = first_step, has_tried_other_way = false
-  while step.abs() > last_step and work < max_work and not goal.leaves_nothing_to_gain(best.panel) {
-    turned = turned_under(lock, best, knob, step, edit work)
+  while step.abs() > last_step
+      and not effort.is_used_up()
+      and not goal.leaves_nothing_to_gain(best.panel) {
+    turned = turned_under(lock, best, knob, step, edit effort)
     if turned is some(next) and goal.gains(best.panel, next.panel, step.abs() / 100.0) {
       (best, has_tried_other_way) = (next, false)
     } else {
@@ -84,7 +89,7 @@ fn best_by_knob(take start: Draft, knob: Knob, goal: Goal, lock: Lock?, edit wor
   best
 }
 
-fn turned_under(lock: Lock?, draft: Draft, knob: Knob, amount: F64, edit work: Int) -> Draft? {
-  turned = try draft.turned(knob, amount, edit work)
-  if lock is some(held) { held.restored(turned, knob, edit work) } else { turned }
+fn turned_under(lock: Lock?, draft: Draft, knob: Knob, amount: F64, edit effort: Effort) -> Draft? {
+  turned = try draft.turned(knob, amount, edit effort)
+  if lock is some(held) { held.restored(turned, knob, edit effort) } else { turned }
 }
