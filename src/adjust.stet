@@ -3,7 +3,7 @@ import ./lock { is_kept, lock_on }
 import ./measure { Measure }
 import ./pair { Pair, Side, is_within_one_percent }
 import ./panel { Panel }
-import ./search { Goal, closest }
+import ./search { MatchGoal, closest }
 import ./value { are_within_one_percent }
 
 spec fn is_no_further_apart(before: Pair, after: Pair, measure: Measure) -> Bool {
@@ -61,7 +61,7 @@ pub fn adjusted(pair: Pair, side: Side, measure: Measure, locked: Measure? = non
   if other.count() == 0 { return asking }
   value = other.value(measure) else return asking
   lock = if locked is some(kept) and kept != measure { lock_on(pair, side, kept) } else { none }
-  after = asking.with_panel(side, closest(pair.panel(side), Goal { measure, value }, lock))
+  after = asking.with_panel(side, closest(pair.panel(side), MatchGoal { measure, value }, lock))
   prove every kept: Measure {
     if locked == kept and is_within_one_percent(pair, kept) { is_within_one_percent(after, kept) }
   } by {

@@ -4,6 +4,7 @@ import ./knob { Draft, Knob, knobs_for }
 import ./measure { Measure }
 import ./pair { Pair, Side }
 import ./panel { Panel }
+import ./secant { Secant }
 import ./value { Value, is_match }
 
 // `value` is the measure before the adjustment. `partner` is the other panel's, if the two matched.
@@ -34,10 +35,10 @@ pub fn Lock.holds_in(self, panel: Panel) -> Bool {
 // Restoring aims well inside what's allowed, so that repeated adjustments drift only slowly.
 const close_enough = 0.00001
 
-const max_guesses = 8
+const max_restoring_guesses = 8
 
 // No one guess changes the picture by more than this.
-const max_turn = 0.5
+const max_restoring_turn = 0.5
 
 // Brings the measure back after `turned` has moved it, by some other knob.
 pub fn Lock.restored(self, draft: Draft, turned: Knob, edit effort: Effort) -> Draft? {
@@ -54,27 +55,27 @@ pub fn Lock.restored(self, draft: Draft, turned: Knob, edit effort: Effort) -> D
   none
 }
 
-// Finds how far to turn the knob by the secant method.
+// Finds how far to turn the knob. secant.stet says why b doesn't use this loop.
 fn Lock.nearest_by(self, draft: Draft, knob: Knob, edit effort: Effort) -> Draft {
   claim result.panel.count() == draft.panel.count()
 
-  var nearest = draft, amount = 0.0, error = @error_in(draft), slope = 2.0
-  for _ in 0..max_guesses {
+  var nearest = draft, amount = 0.0, error = @error_in(draft)
+  var secant = Secant { longest_turn: max_restoring_turn }
+  for _ in 0..max_restoring_guesses {
     if @error_in(nearest).abs() <= close_enough { break }
-    turn = (-error / slope).clamp(-max_turn, max_turn)
+    turn = secant.turn_for(error)
     guess = draft.turned(knob, amount + turn, edit effort) else break
     if @error_in(guess).abs() < @error_in(nearest).abs() { nearest = guess }
 
     // The measure rises with the knob, so any other slope is only rounding, or a jam.
     measured_slope = (@error_in(guess) - error) / turn
-    if measured_slope > 0.0 { slope = measured_slope }
+    if measured_slope > 0.0 { secant.slope = measured_slope }
     (amount, error) = (amount + turn, @error_in(guess))
   }
 
   nearest
 }
 
-// The logarithm is nearly a straight line in each knob, which suits the secant method.
 fn Lock.error_in(self, draft: Draft) -> F64 {
   now = draft.panel.value(@measure) else panic("the panel has as many dots as when it was locked")
   if now.rounded == @value.rounded { 0.0 } else { (F64(now.rounded) / F64(@value.rounded)).ln() }

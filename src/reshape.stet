@@ -6,6 +6,7 @@ import ./knob { Draft, Knob }
 import ./measure { Measure }
 import ./pair { Pair, Side }
 import ./panel { Panel }
+import ./secant { Secant }
 
 // Each number is a logarithm, and each ratio is of the panel with more dots to the one with fewer.
 pub data Aim {
@@ -83,17 +84,17 @@ fn resized(panel: Panel, growth: F64, edit effort: Effort) -> Draft? {
 }
 
 // A logarithm of spacing or band area for one panel, and how far from it is close enough.
-type Goal { measure: Measure, value: F64, tolerance: F64 }
+type LayoutGoal { measure: Measure, value: F64, tolerance: F64 }
 
 // These are well inside a match's 1%, and the lock's 0.1%.
 const ratio_tolerance = 0.003
 const lock_tolerance = 0.0001
 
-fn Goal.error_in(self, draft: Draft) -> F64 {
+fn LayoutGoal.error_in(self, draft: Draft) -> F64 {
   (log_value(draft.panel, @measure) else panic("moving dots loses no measure")) - @value
 }
 
-fn Goal.is_met_by(self, draft: Draft) -> Bool { @error_in(draft).abs() <= @tolerance }
+fn LayoutGoal.is_met_by(self, draft: Draft) -> Bool { @error_in(draft).abs() <= @tolerance }
 
 // The goals that take `draft` this share of the way to the ratios. `sign` is 1 if it has more dots
 // than `other`, and -1 if it has fewer.
@@ -103,58 +104,71 @@ fn goals(
   ratios: [(Measure, F64)],
   sign: F64,
   share: F64,
-) -> List<Goal> {
+) -> List<LayoutGoal> {
   ratios.filter_map(((measure, ratio)) => {
     from = try log_value(draft.panel, measure)
     to = try log_value(other.panel, measure) + sign * ratio
-    Goal { measure, value: from + share * (to - from), tolerance: ratio_tolerance }
+    LayoutGoal { measure, value: from + share * (to - from), tolerance: ratio_tolerance }
   })
 }
 
 // A lock on the other measures holds by itself, since then nothing is resized.
-fn kept(panel: Panel, locked: Measure?) -> List<Goal> {
+fn kept(panel: Panel, locked: Measure?) -> List<LayoutGoal> {
   some(measure) = locked else return []
   value = log_value(panel, measure) else return []
   if measure is :spacing | :band {
-    [Goal { measure, value, tolerance: lock_tolerance }]
+    [LayoutGoal { measure, value, tolerance: lock_tolerance }]
   } else {
     []
   }
 }
 
 // Moves the dots toward one goal or two. The last is met first, and then held.
-fn laid_out(take start: Draft, wanted: [Goal], edit effort: Effort) -> Draft {
+fn laid_out(take start: Draft, wanted: [LayoutGoal], edit effort: Effort) -> Draft {
   last = wanted.last() else return start
   draft = toward(toward(start, last, :spread, none, edit effort), last, :even, none, edit effort)
   if wanted.size == 1 { draft } else { toward(draft, wanted[0], :even, last, edit effort) }
 }
 
-const max_guesses = 12
-const max_turn = 0.3
+const max_layout_guesses = 12
+const max_layout_turn = 0.3
 
-// Turns one knob by the secant method, and takes a shorter turn after one that didn't help. After
-// each, it spreads the dots to bring back the goal that's held.
-fn toward(take start: Draft, goal: Goal, knob: Knob, held: Goal?, edit effort: Effort) -> Draft {
+// Turns one knob toward the goal. After each turn, it spreads the dots to bring back the goal
+// that's held. secant.stet says why m doesn't use this loop.
+fn toward(
+  take start: Draft,
+  goal: LayoutGoal,
+  knob: Knob,
+  held: LayoutGoal?,
+  edit effort: Effort,
+) -> Draft {
+  var draft = start, secant = Secant { longest_turn: max_layout_turn }
+
   // If spacing is held, evening out leaves the dots closer together, and so shrinks the band.
-  var slope = if held?.measure == :spacing { -2.0 } else { 2.0 }
-  var draft = start, limit = max_turn
-  for _ in 0..max_guesses {
+  if held?.measure == :spacing { secant.slope = -secant.slope }
+  for _ in 0..max_layout_guesses {
     if goal.is_met_by(draft) { break }
     error = goal.error_in(draft)
-    turn = (-error / slope).clamp(-limit, limit)
+    turn = secant.turn_for(error)
     turned = turned_holding(held, draft, knob, turn, edit effort)
     if turned is some(next) and goal.error_in(next).abs() < error.abs() {
-      slope = (goal.error_in(next) - error) / turn
+      secant.slope = (goal.error_in(next) - error) / turn
       draft = next
     } else {
-      limit = turn.abs() / 2.0
+      secant.longest_turn = turn.abs() / 2.0
     }
   }
 
   draft
 }
 
-fn turned_holding(held: Goal?, draft: Draft, knob: Knob, turn: F64, edit effort: Effort) -> Draft? {
+fn turned_holding(
+  held: LayoutGoal?,
+  draft: Draft,
+  knob: Knob,
+  turn: F64,
+  edit effort: Effort,
+) -> Draft? {
   turned = try turned_within(edit effort, draft, knob, turn)
   goal = held else return turned
   restored = toward(turned, goal, :spread, none, edit effort)

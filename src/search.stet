@@ -1,4 +1,5 @@
-// Searches for a layout of one panel that brings a measure to a goal.
+// The search for m, which brings a measure of one panel to the other panel's value. It may turn any
+// knob. The search for b is in reshape.stet, since that has to resize a panel's dots all alike.
 import ./effort { Effort }
 import ./knob { Draft, Knob, knobs_for }
 import ./lock { Lock }
@@ -13,25 +14,25 @@ const last_step = 0.00002
 const rounds = 8
 
 // `value` is the other panel's.
-pub data Goal { measure: Measure, value: Value }
+pub data MatchGoal { measure: Measure, value: Value }
 
-fn Goal.leaves_nothing_to_gain(self, panel: Panel) -> Bool {
+fn MatchGoal.leaves_nothing_to_gain(self, panel: Panel) -> Bool {
   panel.value(@measure)?.rounded == @value.rounded
 }
 
-fn Goal.is_met_by(self, panel: Panel) -> Bool {
+fn MatchGoal.is_met_by(self, panel: Panel) -> Bool {
   panel.value(@measure) is some(own) and is_match(own, @value)
 }
 
 // Returns whether `to` is closer than `from`, by at least this share of the measure.
-fn Goal.gains(self, from: Panel, to: Panel, share: F64) -> Bool {
+fn MatchGoal.gains(self, from: Panel, to: Panel, share: F64) -> Bool {
   before = from.value(@measure)?.rounded else return false
   after = to.value(@measure)?.rounded else return false
   gain = (before - @value.rounded).abs() - (after - @value.rounded).abs()
   gain > 0 and F64(gain) >= share * F64(before)
 }
 
-spec fn is_no_further(goal: Goal, from: Panel, to: Panel) -> Bool {
+spec fn is_no_further(goal: MatchGoal, from: Panel, to: Panel) -> Bool {
   if from.value(goal.measure)?.rounded is some(before) {
     to.value(goal.measure)?.rounded is some(after)
       and (after - goal.value.rounded).abs() <= (before - goal.value.rounded).abs()
@@ -40,7 +41,7 @@ spec fn is_no_further(goal: Goal, from: Panel, to: Panel) -> Bool {
 
 // Returns the closest layout that it finds, which may not be a match. It returns the panel as it
 // was, rather than distort it for next to nothing.
-pub fn closest(panel: Panel, goal: Goal, lock: Lock?) -> Panel {
+pub fn closest(panel: Panel, goal: MatchGoal, lock: Lock?) -> Panel {
   claim result.count() == panel.count()
   claim if lock is some(held) and held.holds_in(panel) { held.holds_in(result) }
   claim is_no_further(goal, panel, result)
@@ -65,7 +66,7 @@ pub fn closest(panel: Panel, goal: Goal, lock: Lock?) -> Panel {
 fn best_by_knob(
   take start: Draft,
   knob: Knob,
-  goal: Goal,
+  goal: MatchGoal,
   lock: Lock?,
   edit effort: Effort,
 ) -> Draft {
