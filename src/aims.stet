@@ -21,22 +21,40 @@ const ratios: List<F64?> = [none, strong_edge + margin, -strong_edge - margin, 0
 // while another is held. The last goes down to `fair.min_balancing_radius`.
 const growths: List<F64> = [0.0, -0.4, 0.5, -5.0]
 
-// No shift, the two extremes, and the eleven between them.
+// A pair's shifts begin with none and the two extremes. Up to eleven between those follow.
+const plain_shifts = 3
 const max_shifts = 14
 
 // An aim for any pair. `shift` is an index into the pair's own shifts.
 type Plan { shift: Size, growth: F64, spacing: F64?, band: F64? }
 
-fn Plan.rank(self) -> Int {
-  is_plain_size = @shift < 3 and @growth == 0.0
-  layout = [@spacing, @band].filter_map(ratio => ratio)
-  is_plain_layout = layout.size <= 1 and layout.all(ratio => ratio.abs() > strong_edge)
-  if is_plain_size and is_plain_layout { return 0 }
-  if layout.is_empty() { return sizes_rank }
-  2 + [@shift >= 3, @growth != 0.0, not is_plain_layout].count(is_unusual => is_unusual)
+// The plans are tried in these stages, in this order.
+type Stage =
+  | plain          // nothing unusual
+  | other_sizes    // the rest of those that only resize
+  | other_layouts  // the rest of those that aim at a spacing or a band area
+
+fn Plan.stage(self) -> Stage {
+  if @unusual_parts() == 0 { return :plain }
+  if @layout().is_empty() { :other_sizes } else { :other_layouts }
 }
 
-const sizes_rank = 1
+// The ratios that it aims at by moving the dots.
+fn Plan.layout(self) -> List<F64> { [@spacing, @band].filter_map(ratio => ratio) }
+
+// A plain plan has one of the first shifts, no growth, and at most one ratio, which is a strong
+// lean.
+fn Plan.unusual_parts(self) -> Size {
+  layout = @layout()
+  is_plain_layout = layout.size <= 1 and layout.all(ratio => ratio.abs() > strong_edge)
+  [@shift >= plain_shifts, @growth != 0.0, not is_plain_layout].count(is_unusual => is_unusual)
+}
+
+// Lower ranks go first. The last stage is by far the longest, so it starts with its least unusual.
+fn Plan.rank(self) -> (Int, Int) {
+  stage = @stage()
+  (Int(stage), if stage is :other_layouts { @unusual_parts() } else { 0 })
+}
 
 fn every_plan() -> List<Plan> {
   var all = List<Plan>()
@@ -61,7 +79,9 @@ pub fn Aims.of(pair: Pair, locked: Measure?) -> Aims { Aims { shifts: shifts(pai
 pub fn Aims.is_empty(self) -> Bool { @shifts.is_empty() or @taken == plans.size }
 
 // Whether those that are left only lay out again the sizes that have been tried.
-pub fn Aims.has_tried_every_size(self) -> Bool { @is_empty() or plans[@taken].rank() > sizes_rank }
+pub fn Aims.has_tried_every_size(self) -> Bool {
+  @is_empty() or plans[@taken].stage() is :other_layouts
+}
 
 pub fn Aims.next(edit self) -> Aim? {
   while not @is_empty() {
