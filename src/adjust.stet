@@ -1,5 +1,5 @@
 // Adjusts one panel of a pair toward the other, and says what that may and may not change.
-import ./lock { is_kept, lock_on }
+import ./lock { is_kept, lock_keeps_measure, lock_on }
 import ./measure { Measure }
 import ./pair { Pair, Side, is_within_one_percent }
 import ./panel { Panel }
@@ -67,6 +67,12 @@ pub fn adjusted(pair: Pair, side: Side, measure: Measure, locked: Measure? = non
   } by {
     matches_from_either_side(pair, side, kept)
     matches_from_either_side(after, side, kept)
+  }
+
+  prove every kept: Measure {
+    if locked == kept and kept != measure { is_kept(pair.panel(side), after.panel(side), kept) }
+  } by {
+    lock_keeps_measure(pair, side, kept, after.panel(side))
   }
 
   after

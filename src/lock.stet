@@ -32,6 +32,15 @@ pub fn Lock.holds_in(self, panel: Panel) -> Bool {
   (now.rounded - @value.rounded).abs() * 1000 <= @value.rounded
 }
 
+pub proof fn lock_keeps_measure(pair: Pair, side: Side, measure: Measure, after: Panel) {
+  claim if lock_on(pair, side, measure) is some(lock) {
+    lock.holds_in(pair.panel(side))
+      and if lock.holds_in(after) { is_kept(pair.panel(side), after, measure) }
+  } else {
+    is_kept(pair.panel(side), after, measure)
+  }
+}
+
 // Restoring aims well inside what's allowed, so that repeated adjustments drift only slowly.
 const close_enough = 0.00001
 
