@@ -56,7 +56,7 @@ These are the ones that neither SPEC.md nor README.md gives.
   undo history aren't saved.
 - If a save fails, editing goes on. If it still fails at the end, the exit code is 1, unless a signal ended the program.
   A `set.json` that the program may not read is a failed save, and so is a missing folder.
-- `set.json` is also checked for an outside change before `m` and `b`. The warning of one has a row of its own, names
-  the latest copy, and stays until the program ends.
+- `set.json` is compared byte for byte, before `m` and `b` too. The warning of an outside change has a row of its own,
+  names the latest copy, and stays until the program ends.
 - The exported files are read on opening, after `e` and at the end. One that's there but can't be read makes the export
   out of date.

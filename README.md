@@ -1,26 +1,52 @@
 # Dot Display Balancer
 
-A full-screen terminal program for arranging pairs of dot pictures for infant number studies. You place and
-resize dots, ask it to match one measure while another is locked, and export the coordinates with a report. It
-flags any measure that would let a baby find the larger number without noticing number, and one key
-balances the whole set.
+This program helps you make pairs of dot pictures for studies of whether babies notice number. If the picture with more
+dots always has more ink or covers more ground, a baby can pick it out without noticing number at all. So the program
+measures five such things, flags any that gives the larger number away, and adjusts the dots to even them out across
+your set. It then exports the dots' coordinates, with a report on the whole set.
 
-## Running it
+## Making a set
+
+The program fills the terminal, which needs to be at least 80 by 24, with a font that has braille characters. A larger
+one gives sharper pictures. Build it, and run it on a new folder:
 
     stet build
     tmp/main my-study
 
-The folder `my-study` is made if it's new, and the set is saved there as you work. It wants a terminal of at
-least 80 by 24 whose font has braille characters. A larger one gives sharper pictures.
+It makes the folder `my-study`, and saves the set there as you work. This example places a few dots by hand, so that you
+get the same result every time.
 
-A new set starts with 8 dots against 16, all one size. Try this:
+1. **Make the set.** It starts with 8 dots against 16, so press `D` and then `y` to empty that pair.
+   - Press `Space`, Right four times and `Space`, which places two dots.
+   - Press `Tab` for the other panel. Press `Space`, Up four times, `Space`, Left four times and `Space`, for three dots.
+   - Press `n`, type `0 0` and press `Enter` to add an empty pair. Repeat the two lines above, which now put the three
+     dots on the left. The `set` row says "FLAG: higher" under each measure that gives the answer away.
+2. **Balance it.** Press `b`. The dots move and change size, and the screen says "Balanced on all five measures."
+3. **Centre it.** Press `c`, `Tab` and `c` to centre both pictures. Press `]` for the other pair, and do the same.
+4. **Export it.** Press `e`, and then `q` to quit. The folder now has `coordinates.csv`, and a `report.txt` that begins:
 
-1. Press `Tab` `l` `m`. That goes to the right panel, locks total area and matches it. The 16 dots shrink.
-2. Press `4` `m`. Band area is matched too, while total area holds.
-3. Press `5` `m`. Dot size can't match while total area does, so it says NOT REACHED. Press `u` to take that back.
-4. Press `n`, type `16 8` and press `Enter` for a second pair. Dot size is equal in it, so that flag clears.
-5. Press `n`, type `8 16` and press `Enter` for a third. Press `1` `l` to unlock total area, and `b` to balance the set.
-6. Press `e`, and then `q`. The folder now has `coordinates.csv` and `report.txt`.
+```
+Dot Display Balancer: report on 2 pairs
+
+Measures that pick out the larger number in every pair
+  None.
+
+Matches that were asked for and not reached
+  None.
+
+Whether each measure leans both ways evenly
+  balanced total area: higher in 1 (1 strong), lower in 1 (1 strong)
+  balanced total outline: higher in 1 (1 strong), lower in 1 (1 strong)
+  balanced spacing: higher in 1 (0 strong), lower in 1 (0 strong)
+  balanced band area: higher in 1 (1 strong), lower in 1 (1 strong)
+  balanced dot size: higher in 1 (1 strong), lower in 1 (1 strong)
+```
+
+For a real study, let the program place the dots in step 1. Keep the first pair, and add each other by pressing `n` and
+typing its numbers, such as `16 8`. Those dots are scattered at random, so `c` will sometimes say "No room", and
+"Centring" below says what to do then.
+
+## The keys
 
 | Keys | What they do |
 |-|-|
@@ -55,8 +81,11 @@ left corner.
 | dot size | The average area of one dot |
 
 Two values **match** if the higher is at most 1% above the lower. A measure is **flagged** if the panel with more
-dots is higher in it in every pair, or lower in every pair. A pair such as 8 and 16 can't match on all five, so a set
-needs pairs that lean different ways.
+dots is higher in it in every pair, or lower in every pair. Only pairs whose numbers differ, and whose panels both have
+the measure, count for that. The screen calls a flag "slight" if all of those pairs are matched.
+
+A match that you asked for with `m` and don't have is shown as NOT REACHED. If either panel is empty or lacks the measure,
+`m` changes no dot. A pair such as 8 and 16 can't match on all five, so a set needs pairs that lean different ways.
 
 Values are compared to four decimal places and shown to two, so two that look the same can still raise a flag.
 
@@ -81,10 +110,15 @@ The `set` row says "balanced" or "UNBALANCED" wherever there's no flag. The repo
     UNBALANCED total outline: higher in 2 (1 strong), lower in 2 (0 strong)
 
 **`b`** moves and resizes dots in any pair whose numbers differ, until all five measures are balanced. It resizes a
-panel's dots all alike, and shrinks none below a radius of 1.00. It keeps your lock, the matches that you asked for and
-have, and every measure that's already balanced. Where it must choose among the others, it prefers them in their
-numbered order, and says NOT REACHED with the names of those that are left. If it can't balance one more, no dot
-changes. Otherwise one `u` takes all of it back. It usually takes under a second, and gives up after about ten.
+panel's dots by one factor, to within 0.02, and shrinks none below a radius of 1.00. It keeps your lock, the matches that
+you asked for and have, and every measure that's already balanced. Where it must choose among the others, an earlier
+measure outranks all the later ones, and it says NOT REACHED with the names of those that are left. If it can't balance
+one more, no dot changes. Otherwise one `u` takes all of it back. It usually takes under a second, and gives up after
+about ten.
+
+With no lock or matches, `b` should balance 2 to 48 newly scattered pairs of 2 to 32 dots a panel, where one number is at
+most four times the other and at least two pairs have numbers that differ. Elsewhere it may miss a balance that exists.
+It's likeliest to miss band area, in a lone pair or under a lock on spacing, when a panel has four dots or fewer.
 
 **Matching total area in many pairs keeps dot size unbalanced.** If 16 dots cover the same area as 8, they're half the
 size, so each such pair leans strongly lower in dot size. Only a pair whose more numerous dots are the larger ones can
@@ -106,7 +140,12 @@ New pairs aren't centred, and `m` and `b` can move a picture off centre, so cent
 
 ## Your files
 
+**Each edit is saved in `set.json`** within a second, and before `m` or `b` starts. If you suspend the program with Ctrl-Z,
+an edit that isn't saved yet waits until it resumes. If a save fails, the screen says NOT SAVED, and if it still fails at
+the end, the whole set is printed for you to keep. Only one copy of the program can have a folder open.
+
 **`e` replaces any files named `coordinates.csv` and `report.txt`** in the folder, without asking, whoever wrote them.
+An export that fails says so, and leaves either no report or the last export whole.
 
 An export is **out of date** if the folder has either of those files, and they aren't both what `e` would write now. The
 screen then says EXPORT OUT OF DATE, and so does a line that's printed after it closes. That follows every edit and
@@ -132,75 +171,33 @@ itself can be missed, and lost.
 
 ## What you can rely on
 
-The proofs have three limits in common:
-- They don't rule out a crash.
-- Flags and the lock go by the program's own values, rounded to four places. So do matches and balance in spacing and
-  band area. That its value for band area is the true area is only tested.
-- They cover the words for a status, a flag or a verdict. That those appear in the right place on the screen, or under
-  the right pair in the report, is only tested.
+**These are proved,** so they hold for every set, unless the program crashes:
+- Total area, total outline, dot size and spacing follow their formulas, apart from rounding, for the dots as they are now.
+- The words "matched", "NOT REACHED", "FLAG", "balanced" and "UNBALANCED" are chosen by the definitions above.
+- The messages of `m`, `b` and `c` begin with "Matched", "Balanced" or "Centred" exactly when that's true.
+- `m` keeps the number of dots, the other panel and the other pairs, and never widens the difference in its measure.
+- `c` keeps the dots' sizes and their distances apart, and changes no measure.
+- The coordinates have one exact row for each dot. The report has every flag, missed match and verdict, and no false one.
+- A saved set reads back as the same set. If a save finds something that it doesn't expect in `set.json`, it keeps a
+  copy before writing over it. If the last save fails, the whole set is printed.
 
-**Proved:**
-- **Measures.** A panel's values are always those of the dots that it has now. Total area, total outline and dot size
-  are within 0.000051 of their formulas. So is spacing, apart from the computer's tiny rounding of each gap and their sum.
-- **The `m` key** keeps the number of dots, the other panel and every other pair, and never widens the difference between
-  the two values. Its message begins with "Matched" if they're then within 1%, and otherwise with "NOT REACHED".
-  If either panel is empty or lacks the measure, no dot changes.
-- **The main screen's keys.** Only `l` changes the lock, and only `b` and `u` can change a pair that isn't shown. Only
-  `u` can take away a pair, or more than one dot of a panel. The proof leaves out `e`, and the boxes that add and delete
-  a pair.
-- **Statuses.** A measure is called "matched" exactly when its values are within 1%, and "NOT REACHED" exactly when
-  they aren't and a match was asked for. That holds both on the screen and in the report.
-- **Flags.** A pair counts if its numbers differ and both panels have the measure. A measure is flagged exactly when
-  some pair counts, and it picks out the larger number in all that do. The screen says "slight" only if all of those
-  pairs are matched.
-- **Verdicts.** The report has a line for each measure that begins "balanced" if it is, and "UNBALANCED" if it isn't.
-  No line begins with the wrong one. The screen's cell says the same, unless it shows a flag.
-- **The `b` key's** message begins with "Balanced" if all five measures then are, and is otherwise a warning that begins
-  with "NOT REACHED". The pair on the screen stays the same one. If it changes the set, it records the old one as one
-  step of undo, and otherwise it records none.
-- **The `c` key** keeps the panel's dots, their order, their sizes and their distances apart. All five values stay the
-  same, so no match, flag or verdict changes. It leaves the other panel and the matches that you asked for alone.
-- **`c`'s message** begins with "Centred" exactly when the picture's centre is then within 0.005 of 50, both across and
-  down. Otherwise it's a warning, and no dot has moved.
-- **The slide for centring** is worked out as the shortest that centres the picture, and is only refused if it would
-  leave a dot too near an edge. That pressing `c` makes this slide is only tested.
-- **The report's text** has a FLAG line for every flagged measure, which says higher or lower, and a NOT REACHED line
-  for every miss in every pair. No other line begins with those words. Its counts, values and percentages are only
-  tested.
-- **The coordinates** have one row for each dot of the set, with its exact place and radius, and no other rows.
-- **An export** removes the old report, and then writes those two texts for the whole set. If it fails, it warns.
-- **An export is found out of date** exactly when the files, as they were last read, fit the rule above. Reading them,
-  comparing after each key and showing the warning are only tested.
-- **Saving.** What's saved reads back as the same set. The set is never saved unless `set.json` was read first, or
-  was missing. If the last save fails, the whole set is printed.
-- **Outside changes.** Every save, and the end, reads `set.json` first. Bytes that the program doesn't expect there are
-  saved over only once they're in a new file, and no others are copied. That it expects just what it last read, wrote
-  or tried to write, and that you're shown the copy's name, is only tested.
+**These are checked on every change,** by checks that are proved to be right and always to run:
+- No two dots touch, and none is off its panel.
+- One press of `b`, or of `m` for another measure, moves the locked measure by 0.1% at most, and never costs it a match.
+- `b` changes the set only if that balances one more measure and unbalances none. It keeps every panel's number of dots
+  and the matches that you asked for, and resizes dots only as "Balance" says.
 
-**Checked each time,** with a proof that the check is right and that nothing gets around it:
-- No two dots touch and none is off its panel, whether they were placed, adjusted or read from a file.
-- In **one press** of `m` for another measure, a locked one moves by no more than 0.1% of what it was just before
-  that press. If it was matched, it stays matched, through any number of presses. See "What the lock holds".
-- `b` changes the set only if that balances one more measure and unbalances none. Every panel keeps its number of dots,
-  and pairs whose numbers are equal don't change. A panel's new radii are within 0.02 of the old ones times one factor,
-  and none shrinks to under 1.00. The locked measure moves by 0.1% at most in every panel. No match that's locked or was
-  asked for is lost, and no request is added or forgotten.
+**These are only tested:**
+- Band area is the true area of the band, and rounding shifts no match or flag by more than about 0.02%.
+- The counts, values and percentages that are written on the screen and in the report are right.
+- The screen draws the right dots, and each word appears in its right place there and in the report.
+- Each key that you type does its job. That includes editing by hand, adding and deleting pairs, undo, and `c` centring
+  a picture whenever there's room.
+- `m` finds a match for the usual numbers of dots, from 2 to 32. It may miss a match that exists.
+- `b` finds a balance in the range that "Balance" gives, prefers the earlier measures, names those that are left and
+  stops in time.
+- The rest of "Your files" holds, such as saving on time, knowing what to expect in `set.json`, showing the warnings and
+  surviving a failing disk or a power cut.
 
-**Only tested:**
-- Band area, against hand-worked cases and a slow model.
-- That rounding to four places shifts no match or flag by more than about 0.02%, even for the smallest dots and gaps.
-- That the search finds a match. It's tested on the usual numbers from 2 to 32, and may miss a match that exists.
-- That `b` finds a balance, prefers the earlier measures, names those that are left and stops in time. With no lock or
-  matches, it's tested on 2 to 48 newly scattered pairs of 2 to 32 dots, where one number is at most four times the other
-  and two pairs at least have numbers that differ. Elsewhere it may miss a balance that exists. It's likeliest to miss
-  band area, in a lone pair or under a lock on spacing, when a panel has four dots or fewer.
-- That `c` centres a picture whenever there's room, takes the cursor along, puts down a carried dot and is one step of undo.
-- How far a lock drifts, in one layout only. That one stays within 0.2% over 100 presses, but others drift further.
-- That a percentage which is shown is the nearest tenth that agrees with the match and the lean.
-- The report's tallies and the counts in its verdicts, against a plain count, and the figures in each pair's table.
-- That a key which you type reaches its action, editing by hand, undo, the numbers of dots in a new pair, and that only
-  `y` deletes one.
-- That the screen draws the current pair's dots, and shows the right cells and messages.
-- That edits are saved within a second and before any search, that the set which was read is the one that's opened,
-  that a second copy is kept out, and what a failing disk or a power cut leaves. If you suspend the program with Ctrl-Z,
-  an edit that isn't saved yet waits until it resumes.
+The figures for how far a lock drifts come from trials, and only one layout is tested. For the exact wording of all that's
+proved, run `stet prove --list-claims`.

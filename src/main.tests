@@ -3,9 +3,11 @@ import sockets { FakeSignals }
 import system { FakeDisk, FakeEnv, FakeLog, FakeStdin, FakeStdout }
 import tasks
 import unix { FakeTerminal }
+import ./centre { centred }
 import ./pair { Pair }
 import ./running { saved_counts, saved_set, screen, start_with, start_with_text, while_it_runs }
 import ./samples { panel_of, row_of, small_pair }
+import ./typing { left, right, up }
 
 with Env = FakeEnv { vars: Map(), arguments: ["study"] },
   Fs, Disk, FileInfo, FileControl = FakeDisk.new(),
@@ -140,4 +142,46 @@ test "a set.json with no pairs opens as a new set, and isn't copied" {
   })
 
   expect saved_counts() == [(8, 16)] and io.list_names("study") == ["set.json"]
+}
+
+test "README.md's example runs as shown" {
+  steps: List<(Text, Str)> = [
+    ("Dy", "Deleted the pair."),
+    (" {right.repeat(4)} ", "left: 2 dots"),
+    ("\t {up.repeat(4)} {left.repeat(4)} ", "right: 3 dots"),
+    ("n0 0\r {right.repeat(4)} \t {up.repeat(4)} {left.repeat(4)} ", "FLAG: higher"),
+    ("b", "Balanced on all five measures."),
+    ("c\tc]c\tc", "Centred the picture."),
+    ("e", "Exported"),
+  ]
+
+  for i, (typed, _) in steps { Stdin.after(500ms + 1s * i, typed) }
+  while_it_runs(() => {
+    for (_, message) in steps {
+      _ = tasks.sleep(1s)
+      expect screen().contains(message)
+    }
+  })
+
+  expect saved_counts() == [(2, 3), (3, 2)]
+  for pair in saved_set() {
+    expect centred(pair.left) == pair.left and centred(pair.right) == pair.right
+  }
+
+  expect io.read_text("study/report.txt").starts_with("""
+    Dot Display Balancer: report on 2 pairs
+
+    Measures that pick out the larger number in every pair
+      None.
+
+    Matches that were asked for and not reached
+      None.
+
+    Whether each measure leans both ways evenly
+      balanced total area: higher in 1 (1 strong), lower in 1 (1 strong)
+      balanced total outline: higher in 1 (1 strong), lower in 1 (1 strong)
+      balanced spacing: higher in 1 (0 strong), lower in 1 (0 strong)
+      balanced band area: higher in 1 (1 strong), lower in 1 (1 strong)
+      balanced dot size: higher in 1 (1 strong), lower in 1 (1 strong)
+    """)
 }
