@@ -17,15 +17,7 @@ pub fn report(pairs: [Pair]) -> Text {
   claim every line in lines_in(result) { is_truthful(line, pairs) }
 
   lines = report_lines(pairs)
-  proof lines_split_again(lines)
   lines.join("\n")
-}
-
-proof fn lines_split_again(lines: [Text]) {
-  require lines.size > 0, every line in lines { not line.has('\n') }
-  claim lines.join("\n").parts('\n') == lines
-
-  if lines.size > 1 { lines_split_again(lines[..lines.size - 1]) }
 }
 
 // What's wrong with the set comes first, and then the numbers behind it.

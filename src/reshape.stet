@@ -4,7 +4,7 @@ import ./effort { Effort }
 import ./fair { min_balancing_radius, must_stay_matched }
 import ./knob { Draft, Knob }
 import ./measure { Measure }
-import ./pair { Pair, Side }
+import ./pair { Pair }
 import ./panel { Panel }
 import ./secant { Secant }
 
